@@ -1,4 +1,133 @@
 // Lists that are derived from a base list by local changes, and keep following the base as it's
-// edited.
+// edited. Each reads by position as an ordinary list does, and stores only its differences from its
+// parent.
 
 pub module
+
+import ./item_id
+import ./layer { Layer }
+import ./order { Edit }
+
+// Names one item. It's the same in every list that has the item, and is never reused.
+pub type ItemId = item_id.ItemId
+
+// Names one list. Use it only with the tree that it came from, or a copy of that tree.
+pub type ListId { index: Size }
+
+pub ListId is Equal
+
+ListId is Shown {
+  fn text(self) -> Text { "list {@index}" }
+}
+
+// Why a call was refused. A call that's refused changes nothing.
+pub type Refusal = no_such_position(Int)
+
+Refusal is Shown {
+  fn text(self) -> Text {
+    match self {
+      :no_such_position(at) => "the list has no position {at}"
+    }
+  }
+}
+
+type Node<T: Owned> { parent: ListId?, children: List<ListId>, layer: Layer<T> }
+
+// A base list, and all the lists that are derived from it or from each other.
+pub type Tree<T: Owned> { nodes: List<Node<T>>, items_made: Int }
+
+// Makes a tree whose base list has these values.
+pub fn Tree.new(take values: List<T>) -> Tree<T> {
+  base = Node<T> { parent: none, children: [], layer: Layer.new(0) }
+  var tree = Tree { nodes: [base], items_made: 0 }
+  for value in take values { tree.push(tree.base(), value) }
+  tree
+}
+
+pub fn Tree.base(self) -> ListId { ListId { index: 0 } }
+
+// Adds a list that has no overrides yet.
+pub fn Tree.derive(edit self, parent: ListId) -> ListId {
+  list = ListId { index: @nodes.size }
+  @nodes.push(Node { parent, children: [], layer: Layer.new(@size(parent)) })
+  @node(parent).children.push(list)
+  list
+}
+
+// Returns none for the base.
+pub fn Tree.parent(self, list: ListId) -> ListId? { @node(list).parent }
+
+// Returns the lists that were derived directly from this one, oldest first.
+pub fn Tree.children(self, list: ListId) -> [ListId] { @node(list).children }
+
+// Reading
+
+pub fn Tree.size(self, list: ListId) -> Int { @layer(list).order.size() }
+
+// Returns the value at a position, or none if the list has no such position.
+pub fn Tree.get(self, list: ListId, at: Int) -> read T? { @value_of(list, try @item_at(list, at)) }
+
+// Returns a copy of the list's values, in order.
+pub fn Tree.values<T: Owned + Copy>(self, list: ListId) -> List<T> {
+  List.filled_by(@size(list), at => copy (@get(list, at) else panic("every item has a value")))
+}
+
+// Returns the id of the item at a position, or none if the list has no such position.
+pub fn Tree.item_at(self, list: ListId, at: Int) -> ItemId? {
+  if not 0 <= at < @size(list) { return none }
+  var current = list, position = at
+  loop {
+    match @layer(current).order.source(position) {
+      :placed(item) => return item
+      :inherited(parent_at) => position = parent_at
+    }
+
+    current = @parent(current) else panic("the base inherits nothing")
+  }
+}
+
+// Returns the value that an item has in a list, or none if neither it nor an ancestor has the item.
+pub fn Tree.value_of(self, list: ListId, item: ItemId) -> read T? {
+  var current = list
+  loop {
+    if @layer(current).value(item) is some(value) { return value }
+    current = try @parent(current)
+  }
+}
+
+// Editing
+
+// Adds an item at a position from 0 to the list's size. It's attached to the item before it, or to
+// the front.
+pub fn Tree.insert(edit self, list: ListId, at: Int, take value: T) -> ignorable ItemId
+    fails Refusal {
+  if not 0 <= at <= @size(list) { fail :no_such_position(at) }
+  @add(list, at, value)
+}
+
+// Adds an item after the list's last one, and attaches it to that one.
+pub fn Tree.push(edit self, list: ListId, take value: T) -> ignorable ItemId {
+  @add(list, @size(list), value)
+}
+
+fn Tree.add(edit self, list: ListId, at: Int, take value: T) -> ItemId {
+  item = ItemId(@items_made)
+  @items_made += 1
+  @pass_down(list, @layer(list).insert(at, item, value))
+  item
+}
+
+// Has every list below this one follow an edit of it. It keeps its own stack, so that a tree can be
+// of any depth.
+fn Tree.pass_down(edit self, list: ListId, first_edit: Edit) {
+  var pending: List<(ListId, Edit)> = [(list, first_edit)]
+  while pending.pop() is some((parent, parent_edit)) {
+    for child in copy @children(parent) { pending.push((child, @layer(child).follow(parent_edit))) }
+  }
+}
+
+fn Tree.node(self, list: ListId) -> edit Node<T> {
+  @nodes.get(list.index) else panic("this ListId is from another tree")
+}
+
+fn Tree.layer(self, list: ListId) -> edit Layer<T> { @node(list).layer }

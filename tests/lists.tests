@@ -1,0 +1,17 @@
+// The lists that the examples in this folder start from. Each item is one letter, so that a list
+// can be written as a word.
+
+import inherit { ListId, Tree }
+
+// Returns a tree, its base, a list that's derived from the base, and one that's derived from that.
+pub fn three_levels(letters: Str) -> (Tree<Char>, ListId, ListId, ListId) {
+  var tree = Tree<Char>.new(letters.char_list())
+  company = tree.base()
+  region = tree.derive(company)
+  branch = tree.derive(region)
+  (tree, company, region, branch)
+}
+
+pub fn word(tree: Tree<Char>, list: ListId) -> Text {
+  tree.values(list).map(letter => "{letter}").join("")
+}
