@@ -110,6 +110,15 @@ pub fn Tree.push(edit self, list: ListId, take value: T) -> ignorable ItemId {
   @add(list, @size(list), value)
 }
 
+// Removes the item at a position, from this list and those below it. Additions that were attached
+// to it attach to the nearest earlier survivor, or to the front.
+pub fn Tree.remove(edit self, list: ListId, at: Int) fails Refusal {
+  item = @item_at(list, at) else fail :no_such_position(at)
+  is_override = @parent(list) is some(parent) and @value_of(parent, item) is not none
+  @pass_down(list, @layer(list).remove(at, item, is_override))
+  if not is_override { @forget_removals(list, item) }
+}
+
 fn Tree.add(edit self, list: ListId, at: Int, take value: T) -> ItemId {
   item = ItemId(@items_made)
   @items_made += 1
@@ -122,7 +131,19 @@ fn Tree.add(edit self, list: ListId, at: Int, take value: T) -> ItemId {
 fn Tree.pass_down(edit self, list: ListId, first_edit: Edit) {
   var pending: List<(ListId, Edit)> = [(list, first_edit)]
   while pending.pop() is some((parent, parent_edit)) {
-    for child in copy @children(parent) { pending.push((child, @layer(child).follow(parent_edit))) }
+    for child in copy @children(parent) {
+      if @layer(child).follow(parent_edit) is some(child_edit) { pending.push((child, child_edit)) }
+    }
+  }
+}
+
+// Once an item is gone from a list and all of its ancestors, the lists below have no more need to
+// remember that they removed it.
+fn Tree.forget_removals(edit self, list: ListId, item: ItemId) {
+  var pending = copy @children(list)
+  while pending.pop() is some(next) {
+    @layer(next).forget_removal(item)
+    pending.extend(@children(next))
   }
 }
 

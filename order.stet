@@ -15,14 +15,14 @@
 import ./item_id { ItemId }
 import ./sparse { Sparse }
 
-pub type Order { skipped: Sparse, placed: Sparse }
+pub type Order { pub readonly skipped: Sparse, pub readonly placed: Sparse }
 
 // What is at a position: an item that the list placed there, or the one at a position of the
 // parent.
 pub type Source = placed(ItemId) | inherited(Int)
 
 // A change to a list's order, which the lists derived from it have to follow.
-pub type Edit = inserted(Int, ItemId)
+pub type Edit = inserted(Int, ItemId) | removed(Int, ItemId)
 
 pub fn Order.new(parent_size: Int) -> Order {
   Order { skipped: Sparse.blank(parent_size), placed: Sparse.blank(parent_size) }
@@ -37,12 +37,33 @@ pub fn Order.source(self, at: Int) -> Source {
 // Inserts an item that the list doesn't have.
 pub fn Order.place(edit self, at: Int, item: ItemId) { @placed.insert(at, item) }
 
+// Takes out the item at a position. Whatever was attached to it is then attached to the nearest
+// earlier item, or to the front.
+pub fn Order.remove(edit self, at: Int, item: ItemId) {
+  if @source(at) is :inherited(parent_at) { @skipped.set(parent_at, item) }
+  @placed.remove(at)
+}
+
 // Inherits the item that the parent inserted, and returns its position here. It goes after whatever
 // is attached to the item before it.
 pub fn Order.inherit(edit self, parent_at: Int) -> Int {
   at = @position_here(parent_at)
   @skipped.insert(parent_at, none)
   @placed.insert(at, none)
+  at
+}
+
+// Takes over the item that the parent removed, so that this list reads as it did. Returns the
+// item's position here, or none if this list doesn't have it.
+pub fn Order.take_over(edit self, parent_at: Int, item: ItemId) -> Int? {
+  if @skipped.get(parent_at) is not none {
+    @skipped.remove(parent_at)
+    return @placed.find(item)
+  }
+
+  at = @position_here(parent_at)
+  @skipped.remove(parent_at)
+  @placed.set(at, item)
   at
 }
 

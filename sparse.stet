@@ -45,11 +45,19 @@ pub fn Sparse.insert(edit self, at: Int, cell: ItemId?) {
   @size += 1
 }
 
-pub fn Sparse.remove(edit self, at: Int) {
+pub fn Sparse.set(edit self, at: Int, cell: ItemId?) {
   require 0 <= at < @size
 
   index = @marks_before(at)
   if @get(at) is not none { _ = @marks.remove(index) }
+  if cell is some(item) { @marks.insert(index, Mark { at, item }) }
+}
+
+pub fn Sparse.remove(edit self, at: Int) {
+  require 0 <= at < @size
+
+  @set(at, none)
+  index = @marks_before(at)
   shift(edit @marks[index..], -1)
   @size -= 1
 }

@@ -1,4 +1,4 @@
-type Step = insert(u8, u8?) | remove(u8)
+type Step = insert(u8, u8?) | set(u8, u8?) | remove(u8)
 
 test "it behaves like a list that stores every cell" (blanks: u8, steps: List<Step>) {
   var cells = List<ItemId?>.filled(blanks % 4, none), sparse = Sparse.blank(blanks % 4)
@@ -9,6 +9,11 @@ test "it behaves like a list that stores every cell" (blanks: u8, steps: List<St
         cell = mark.map(number => ItemId(Int(number)))
         cells.insert(at, cell)
         sparse.insert(at, cell)
+      }
+      :set(pick, mark) => if not cells.is_empty() {
+        at = Int(pick) % cells.size
+        cells[at] = mark.map(number => ItemId(Int(number)))
+        sparse.set(at, cells[at])
       }
       :remove(pick) => if not cells.is_empty() {
         at = Int(pick) % cells.size
