@@ -5,7 +5,7 @@
 pub module
 
 import ./item_id
-import ./layer { Layer }
+import ./layer { Change, Layer }
 import ./order { Edit }
 
 // Names one item. It's the same in every list that has the item, and is never reused.
@@ -19,6 +19,13 @@ pub ListId is Equal
 ListId is Shown {
   fn text(self) -> Text { "list {@index}" }
 }
+
+// The ways in which a list can differ from its parent. An orphan is a replacement whose original
+// has disappeared from the parent. It stays in its list, where it was.
+pub type Kind = addition | removal | replacement | orphan
+
+// One difference between a list and its parent.
+pub data Override { list: ListId, item: ItemId, kind: Kind }
 
 // Why a call was refused. A call that's refused changes nothing.
 pub type Refusal = no_such_position(Int)
@@ -95,6 +102,36 @@ pub fn Tree.value_of(self, list: ListId, item: ItemId) -> read T? {
   }
 }
 
+// Overrides
+
+// Returns a list's differences from its parent, those of the oldest item first. The base has none.
+pub fn Tree.overrides(self, list: ListId) -> List<Override> {
+  if @parent(list) is none { return [] }
+  var found =
+    @layer(list).changes.map((item, change) => Override { list, item, kind: kind_of(change) })
+  found.sort_by(override => override.item)
+  found
+}
+
+// Returns every orphan in the tree, those of the oldest list first.
+pub fn Tree.orphans(self) -> List<Override> {
+  var found = List<Override>()
+  for index in 0..@nodes.size {
+    found.append(@overrides(ListId { index }).filter(override => override.kind == :orphan))
+  }
+
+  found
+}
+
+fn kind_of<T: Owned>(change: Change<T>) -> Kind {
+  match change {
+    :added(_) => :addition
+    :removed => :removal
+    :replaced(_) => :replacement
+    :orphaned(_) => :orphan
+  }
+}
+
 // Editing
 
 // Adds an item at a position from 0 to the list's size. It's attached to the item before it, or to
@@ -111,12 +148,21 @@ pub fn Tree.push(edit self, list: ListId, take value: T) -> ignorable ItemId {
 }
 
 // Removes the item at a position, from this list and those below it. Additions that were attached
-// to it attach to the nearest earlier survivor, or to the front.
-pub fn Tree.remove(edit self, list: ListId, at: Int) fails Refusal {
+// to it attach to the nearest earlier survivor, or to the front. A list below that had replaced it
+// keeps its replacement, and those new orphans are returned.
+pub fn Tree.remove(edit self, list: ListId, at: Int) -> List<Override> fails Refusal {
   item = @item_at(list, at) else fail :no_such_position(at)
   is_override = @parent(list) is some(parent) and @value_of(parent, item) is not none
-  @pass_down(list, @layer(list).remove(at, item, is_override))
+  orphans = @pass_down(list, @layer(list).remove(at, item, is_override))
   if not is_override { @forget_removals(list, item) }
+  orphans
+}
+
+// Gives the item at a position a new value, in this list and those below it that haven't replaced
+// it themselves. It's still the same item, so what's attached to it stays attached.
+pub fn Tree.replace(edit self, list: ListId, at: Int, take value: T) fails Refusal {
+  item = @item_at(list, at) else fail :no_such_position(at)
+  @layer(list).replace(item, value)
 }
 
 fn Tree.add(edit self, list: ListId, at: Int, take value: T) -> ItemId {
@@ -126,15 +172,22 @@ fn Tree.add(edit self, list: ListId, at: Int, take value: T) -> ItemId {
   item
 }
 
-// Has every list below this one follow an edit of it. It keeps its own stack, so that a tree can be
-// of any depth.
-fn Tree.pass_down(edit self, list: ListId, first_edit: Edit) {
-  var pending: List<(ListId, Edit)> = [(list, first_edit)]
+// Has every list below this one follow an edit of it, and returns the orphans that this makes. Only
+// a removal makes any. It keeps its own stack, so that a tree can be of any depth.
+fn Tree.pass_down(edit self, list: ListId, first_edit: Edit) -> ignorable List<Override> {
+  var pending: List<(ListId, Edit)> = [(list, first_edit)], orphans = List<Override>()
   while pending.pop() is some((parent, parent_edit)) {
     for child in copy @children(parent) {
-      if @layer(child).follow(parent_edit) is some(child_edit) { pending.push((child, child_edit)) }
+      match @layer(child).follow(parent_edit) {
+        :unchanged => {}
+        :edited(child_edit) => pending.push((child, child_edit))
+        :orphaned(item) => orphans.push(Override { list: child, item, kind: :orphan })
+      }
     }
   }
+
+  orphans.sort_by(orphan => orphan.list.index)
+  orphans
 }
 
 // Once an item is gone from a list and all of its ancestors, the lists below have no more need to
@@ -142,6 +195,8 @@ fn Tree.pass_down(edit self, list: ListId, first_edit: Edit) {
 fn Tree.forget_removals(edit self, list: ListId, item: ItemId) {
   var pending = copy @children(list)
   while pending.pop() is some(next) {
+    // An orphan keeps the item alive for the lists below it.
+    if @layer(next).value(item) is not none { continue }
     @layer(next).forget_removal(item)
     pending.extend(@children(next))
   }

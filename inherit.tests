@@ -11,7 +11,7 @@ test "a derived list stores only its differences" {
   branch = tree.derive(tree.base())
   expect tree.entries(branch) == 0
   tree.insert(branch, 500, -1)
-  tree.remove(branch, 10)
+  _ = tree.remove(branch, 10)
   for n in 0..100 { tree.insert(tree.base(), 7 * n, n) }
   expect tree.entries(branch) == 4
 }
@@ -20,6 +20,6 @@ test "nothing is stored about an item that's gone for good" {
   var tree = Tree<Int>.new([1])
   region = tree.derive(tree.base())
   branch = tree.derive(region)
-  for list in [branch, region, tree.base()] { tree.remove(list, 0) }
+  for list in [branch, region, tree.base()] { _ = tree.remove(list, 0) }
   expect [branch, region, tree.base()].all(list => tree.entries(list) == 0)
 }

@@ -4,8 +4,12 @@
 import ./item_id { ItemId }
 import ./order { Edit, Order }
 
-// What a list has done to an item, apart from moving it.
-pub type Change<T: Owned> = added(T) | removed
+// What a list has done to an item, apart from moving it. An orphan is a replacement whose original
+// is no longer in the parent.
+pub type Change<T: Owned> = added(T) | replaced(T) | orphaned(T) | removed
+
+// What an edit of the parent does to a list.
+pub type Effect = unchanged | edited(Edit) | orphaned(ItemId)
 
 pub type Layer<T: Owned> { pub readonly order: Order, pub readonly changes: Map<ItemId, Change<T>> }
 
@@ -16,7 +20,7 @@ pub fn Layer.new(parent_size: Int) -> Layer<T> {
 // Returns the value that this list gives an item, or none if it leaves that to its ancestors.
 pub fn Layer.value(self, item: ItemId) -> read T? {
   match try @changes.get(item) {
-    :added(value) => value
+    :added(value) | :replaced(value) | :orphaned(value) => value
     :removed => none
   }
 }
@@ -25,6 +29,17 @@ pub fn Layer.insert(edit self, at: Int, item: ItemId, take value: T) -> Edit {
   @changes[item] = :added(value)
   @order.place(at, item)
   :inserted(at, item)
+}
+
+// Gives an item of this list a new value. An addition or an orphan is still one afterward.
+pub fn Layer.replace(edit self, item: ItemId, take value: T) {
+  change: Change<T> = match @changes.get(item) {
+    some(:added(_)) => :added(value)
+    some(:orphaned(_)) => :orphaned(value)
+    else => :replaced(value)
+  }
+
+  @changes[item] = change
 }
 
 // Removes the item at a position. If an ancestor has the item, the removal is an override, which
@@ -40,14 +55,28 @@ pub fn Layer.forget_removal(edit self, item: ItemId) {
   if @changes.get(item) is some(:removed) { _ = @changes.swap_remove(item) }
 }
 
-// Follows an edit of the parent, and returns the edit that it makes to this list, if any.
-pub fn Layer.follow(edit self, parent_edit: Edit) -> Edit? {
+pub fn Layer.follow(edit self, parent_edit: Edit) -> Effect {
   match parent_edit {
-    :inserted(parent_at, item) => :inserted(@order.inherit(parent_at), item)
-    :removed(parent_at, item) => {
-      at = try @order.take_over(parent_at, item)
-      @order.remove(at, item)
-      :removed(at, item)
-    }
+    :inserted(parent_at, item) => :edited(:inserted(@order.inherit(parent_at), item))
+    :removed(parent_at, item) => @follow_removal(parent_at, item)
+  }
+}
+
+fn Layer.follow_removal(edit self, parent_at: Int, item: ItemId) -> Effect {
+  at = @order.take_over(parent_at, item) else return :unchanged
+  if @take_value(item) is some(value) {
+    @changes[item] = :orphaned(value)
+    return :orphaned(item)
+  }
+
+  @order.remove(at, item)
+  :edited(:removed(at, item))
+}
+
+// Forgets what this list has done to an item, and returns the value that it gave it.
+fn Layer.take_value(edit self, item: ItemId) -> T? {
+  match take (try @changes.swap_remove(item)) {
+    :added(value) | :replaced(value) | :orphaned(value) => value
+    :removed => none
   }
 }

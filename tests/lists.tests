@@ -1,7 +1,7 @@
 // The lists that the examples in this folder start from. Each item is one letter, so that a list
 // can be written as a word.
 
-import inherit { ListId, Tree }
+import inherit { Kind, ListId, Tree }
 
 // Returns a tree, its base, a list that's derived from the base, and one that's derived from that.
 pub fn three_levels(letters: Str) -> (Tree<Char>, ListId, ListId, ListId) {
@@ -14,4 +14,12 @@ pub fn three_levels(letters: Str) -> (Tree<Char>, ListId, ListId, ListId) {
 
 pub fn word(tree: Tree<Char>, list: ListId) -> Text {
   tree.values(list).map(letter => "{letter}").join("")
+}
+
+// Returns each override of a list as its kind and its item's letter.
+pub fn differences(tree: Tree<Char>, list: ListId) -> List<(Kind, Char)> {
+  tree.overrides(list).map(override => {
+    letter = tree.value_of(list, override.item) else panic("an override's item has a value")
+    (override.kind, letter)
+  })
 }

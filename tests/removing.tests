@@ -2,9 +2,9 @@ import ./lists { three_levels, word }
 
 test "a removal flows down, and not up" {
   var (tree, company, region, branch) = three_levels("abc")
-  tree.remove(region, 1)
+  _ = tree.remove(region, 1)
   expect word(tree, company) == "abc" and word(tree, branch) == "ac"
-  tree.remove(company, 0)
+  _ = tree.remove(company, 0)
   expect word(tree, branch) == "c"
 }
 
@@ -15,8 +15,8 @@ test "additions attach to the nearest earlier survivor, and keep their order" {
   expect word(tree, branch) == "awbxcyzd"
 
   remover = each(company, region)
-  tree.remove(remover, 2)
-  tree.remove(remover, 1)
+  _ = tree.remove(remover, 2)
+  _ = tree.remove(remover, 1)
   expect word(tree, branch) == "awxyzd"
 
   // They're all attached to a now, so what's inserted after a comes after them.
@@ -28,8 +28,8 @@ test "additions attach to the front if no earlier item survives" {
   var (tree, company, _, branch) = three_levels("ab")
   tree.insert(branch, 1, 'x')
   tree.push(branch, 'y')
-  tree.remove(company, 0)
-  tree.remove(company, 0)
+  _ = tree.remove(company, 0)
+  _ = tree.remove(company, 0)
   tree.insert(company, 0, 'n')
   expect word(tree, branch) == "xyn"
 }
@@ -37,16 +37,16 @@ test "additions attach to the front if no earlier item survives" {
 test "an item that the list removed itself isn't a survivor" {
   var (tree, company, _, branch) = three_levels("abc")
   tree.push(branch, 'x')
-  tree.remove(branch, 1)
-  tree.remove(company, 2)
+  _ = tree.remove(branch, 1)
+  _ = tree.remove(company, 2)
   tree.insert(company, 1, 'n')
   expect word(tree, branch) == "axn"
 }
 
 test "removing an item that a list below already removed leaves that list as it was" {
   var (tree, company, region, branch) = three_levels("abc")
-  tree.remove(region, 1)
-  tree.remove(company, 1)
+  _ = tree.remove(region, 1)
+  _ = tree.remove(company, 1)
   expect word(tree, region) == "ac" and word(tree, branch) == "ac"
 }
 
