@@ -22,9 +22,9 @@ ListId is Shown {
 
 // The ways in which a list can differ from its parent. An orphan is a replacement whose original
 // has disappeared from the parent. It stays in its list, where it was.
-pub type Kind = addition | removal | replacement | orphan
+pub type Kind = addition | removal | replacement | move | orphan
 
-// One difference between a list and its parent.
+// One difference between a list and its parent. An item can have both a replacement and a move.
 pub data Override { list: ListId, item: ItemId, kind: Kind }
 
 // Why a call was refused. A call that's refused changes nothing.
@@ -107,8 +107,9 @@ pub fn Tree.value_of(self, list: ListId, item: ItemId) -> read T? {
 // Returns a list's differences from its parent, those of the oldest item first. The base has none.
 pub fn Tree.overrides(self, list: ListId) -> List<Override> {
   if @parent(list) is none { return [] }
-  var found =
-    @layer(list).changes.map((item, change) => Override { list, item, kind: kind_of(change) })
+  layer = @layer(list)
+  var found = layer.changes.map((item, change) => Override { list, item, kind: kind_of(change) })
+  for item in layer.moved_items() { found.push(Override { list, item, kind: :move }) }
   found.sort_by(override => override.item)
   found
 }
@@ -163,6 +164,14 @@ pub fn Tree.remove(edit self, list: ListId, at: Int) -> List<Override> fails Ref
 pub fn Tree.replace(edit self, list: ListId, at: Int, take value: T) fails Refusal {
   item = @item_at(list, at) else fail :no_such_position(at)
   @layer(list).replace(item, value)
+}
+
+// Moves one item, so that it ends up at position `to`. In the lists below, the additions that are
+// attached to it go with it, and a list that has moved it itself keeps it where it is.
+pub fn Tree.move(edit self, list: ListId, from: Int, to: Int) fails Refusal {
+  item = @item_at(list, from) else fail :no_such_position(from)
+  if not 0 <= to < @size(list) { fail :no_such_position(to) }
+  @pass_down(list, @layer(list).move(from, to, item))
 }
 
 fn Tree.add(edit self, list: ListId, at: Int, take value: T) -> ItemId {

@@ -2,7 +2,7 @@
 // empty list.
 
 import ./item_id { ItemId }
-import ./order { Edit, Order }
+import ./order { Edit, Order, Swap }
 
 // What a list has done to an item, apart from moving it. An orphan is a replacement whose original
 // is no longer in the parent.
@@ -24,6 +24,13 @@ pub fn Layer.value(self, item: ItemId) -> read T? {
     :removed => none
   }
 }
+
+// Returns the parent's items that this list has in a place of its own.
+pub fn Layer.moved_items(self) -> List<ItemId> {
+  @order.skipped.marks.map(mark => mark.item).filter(item => not @has_removed(item))
+}
+
+pub fn Layer.has_removed(self, item: ItemId) -> Bool { @changes.get(item) is some(:removed) }
 
 pub fn Layer.insert(edit self, at: Int, item: ItemId, take value: T) -> Edit {
   @changes[item] = :added(value)
@@ -50,15 +57,22 @@ pub fn Layer.remove(edit self, at: Int, item: ItemId, is_override: Bool) -> Edit
   :removed(at, item)
 }
 
+pub fn Layer.move(edit self, from: Int, to: Int, item: ItemId) -> Edit {
+  @order.remove(from, item)
+  @order.place(to, item)
+  :swapped(Swap.of_move(from, to))
+}
+
 // Forgets the removal of an item that no ancestor has any more.
 pub fn Layer.forget_removal(edit self, item: ItemId) {
-  if @changes.get(item) is some(:removed) { _ = @changes.swap_remove(item) }
+  if @has_removed(item) { _ = @changes.swap_remove(item) }
 }
 
 pub fn Layer.follow(edit self, parent_edit: Edit) -> Effect {
   match parent_edit {
     :inserted(parent_at, item) => :edited(:inserted(@order.inherit(parent_at), item))
     :removed(parent_at, item) => @follow_removal(parent_at, item)
+    :swapped(swap) => :edited(:swapped(@order.follow_swap(swap)))
   }
 }
 

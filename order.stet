@@ -4,10 +4,12 @@
 // parent gives them. The others are skipped. Among the inherited items, the list has some that it
 // placed itself.
 //
-//     the parent   a b c d
-//     skipped      _ b _ _
-//     placed       _ x y _ _
-//     this list    a x y c d
+//     the parent   a b c d e
+//     skipped      _ b _ _ e
+//     placed       _ x e _ _
+//     this list    a x e c d
+//
+// Here b was removed, x was added, and e, which is in both rows, was moved.
 //
 // The blanks of the two rows pair up, in order. A placed item is attached to the nearest blank
 // before it, or to the front if there's none, so an anchor is never stored and can't dangle.
@@ -21,8 +23,21 @@ pub type Order { pub readonly skipped: Sparse, pub readonly placed: Sparse }
 // parent.
 pub type Source = placed(ItemId) | inherited(Int)
 
-// A change to a list's order, which the lists derived from it have to follow.
-pub type Edit = inserted(Int, ItemId) | removed(Int, ItemId)
+// A change to a list's order, which the lists derived from it have to follow. A move is a swap of
+// two neighboring ranges, since an item that's moved in one list brings its additions in the next.
+pub type Edit = inserted(Int, ItemId) | removed(Int, ItemId) | swapped(Swap)
+
+// The items in start..middle trade places with those in middle..end.
+pub data Swap { start: Int, middle: Int, end: Int }
+
+// Returns the swap that moves one item.
+pub fn Swap.of_move(from: Int, to: Int) -> Swap {
+  if from < to {
+    Swap { start: from, middle: from + 1, end: to + 1 }
+  } else {
+    Swap { start: to, middle: from, end: from + 1 }
+  }
+}
 
 pub fn Order.new(parent_size: Int) -> Order {
   Order { skipped: Sparse.blank(parent_size), placed: Sparse.blank(parent_size) }
@@ -34,8 +49,17 @@ pub fn Order.source(self, at: Int) -> Source {
   if @placed.get(at) is some(item) { :placed(item) } else { :inherited(@position_in_parent(at)) }
 }
 
-// Inserts an item that the list doesn't have.
-pub fn Order.place(edit self, at: Int, item: ItemId) { @placed.insert(at, item) }
+// Inserts an item that the list doesn't have. If the parent has it, and this is a place where it
+// would be anyway, then that's no difference, and it's inherited.
+pub fn Order.place(edit self, at: Int, item: ItemId) {
+  if @skipped.find(item) is some(parent_at)
+      and @skipped.blanks_before(parent_at) == @placed.blanks_before(at) {
+    @skipped.set(parent_at, none)
+    @placed.insert(at, none)
+  } else {
+    @placed.insert(at, item)
+  }
+}
 
 // Takes out the item at a position. Whatever was attached to it is then attached to the nearest
 // earlier item, or to the front.
@@ -65,6 +89,17 @@ pub fn Order.take_over(edit self, parent_at: Int, item: ItemId) -> Int? {
   @skipped.remove(parent_at)
   @placed.set(at, item)
   at
+}
+
+// Follows a swap in the parent, and returns the swap that it makes here. Each inherited item brings
+// whatever is attached to it.
+pub fn Order.follow_swap(edit self, swap: Swap) -> Swap {
+  start = @position_here(swap.start)
+  middle = @position_here(swap.middle)
+  end = @position_here(swap.end)
+  @skipped.swap(swap.start, swap.middle, swap.end)
+  @placed.swap(start, middle, end)
+  Swap { start, middle, end }
 }
 
 // Returns the parent's position for the first inherited item at or after a position of this list.

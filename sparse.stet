@@ -62,6 +62,18 @@ pub fn Sparse.remove(edit self, at: Int) {
   @size -= 1
 }
 
+// Swaps the cells in start..middle with those in middle..end.
+pub fn Sparse.swap(edit self, start: Int, middle: Int, end: Int) {
+  require 0 <= start <= middle <= end <= @size
+
+  first = @marks_before(start)
+  second = @marks_before(middle)
+  last = @marks_before(end)
+  shift(edit @marks[first..second], end - middle)
+  shift(edit @marks[second..last], start - middle)
+  @marks[first..last].rotate_left(second - first)
+}
+
 fn Sparse.marks_before(self, at: Int) -> Int { @marks.partition_point(mark => mark.at < at) }
 
 fn shift(edit marks: [Mark], distance: Int) {

@@ -1,4 +1,4 @@
-type Step = insert(u8, u8?) | set(u8, u8?) | remove(u8)
+type Step = insert(u8, u8?) | set(u8, u8?) | remove(u8) | swap(u8, u8, u8)
 
 test "it behaves like a list that stores every cell" (blanks: u8, steps: List<Step>) {
   var cells = List<ItemId?>.filled(blanks % 4, none), sparse = Sparse.blank(blanks % 4)
@@ -14,6 +14,11 @@ test "it behaves like a list that stores every cell" (blanks: u8, steps: List<St
         at = Int(pick) % cells.size
         cells[at] = mark.map(number => ItemId(Int(number)))
         sparse.set(at, cells[at])
+      }
+      :swap(a, b, c) => {
+        cuts = [a, b, c].map(pick => Int(pick) % (cells.size + 1)).sorted()
+        cells[cuts[0]..cuts[2]].rotate_left(cuts[1] - cuts[0])
+        sparse.swap(cuts[0], cuts[1], cuts[2])
       }
       :remove(pick) => if not cells.is_empty() {
         at = Int(pick) % cells.size
