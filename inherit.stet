@@ -27,6 +27,17 @@ pub type Kind = addition | removal | replacement | move | orphan
 // One difference between a list and its parent. An item can have both a replacement and a move.
 pub data Override { list: ListId, item: ItemId, kind: Kind }
 
+// Where an item of a list came from.
+pub data Origin {
+  // The highest list that the item comes down from. For an orphan, it's the list that kept it.
+  added_in: ListId,
+  is_orphan: Bool = false,
+
+  // The nearest list, counting this one, that replaced the item, and the nearest that moved it.
+  replaced_in: ListId? = none,
+  moved_in: ListId? = none,
+}
+
 // Why a call was refused. A call that's refused changes nothing.
 pub type Refusal = no_such_position(Int)
 
@@ -102,6 +113,41 @@ pub fn Tree.value_of(self, list: ListId, item: ItemId) -> read T? {
   }
 }
 
+// Returns the position of an item, or none if the list doesn't have it.
+pub fn Tree.position_of(self, list: ListId, item: ItemId) -> Int? {
+  // This goes up to the list that placed the item, and then carries its position back down.
+  var current = list, below = List<ListId>()
+  loop {
+    if @layer(current).order.placed.find(item) is some(at) {
+      var position = at
+      for next in reverse below {
+        position = try @layer(next).order.inherited_position(position)
+      }
+
+      return position
+    }
+
+    below.push(current)
+    current = try @parent(current)
+  }
+}
+
+// Says where the item at a position came from, or returns none if the list has no such position.
+pub fn Tree.origin(self, list: ListId, at: Int) -> Origin? {
+  item = try @item_at(list, at)
+  var current = list, replaced_in: ListId? = none, moved_in: ListId? = none
+  loop {
+    kind = @change_kind(current, item)
+    if kind is some(:addition | :orphan) {
+      return Origin { added_in: current, is_orphan: kind == :orphan, replaced_in, moved_in }
+    }
+
+    if replaced_in is none and kind == :replacement { replaced_in = current }
+    if moved_in is none and @layer(current).has_moved(item) { moved_in = current }
+    current = @parent(current) else panic("every item of the base was added there")
+  }
+}
+
 // Overrides
 
 // Returns a list's differences from its parent, those of the oldest item first. The base has none.
@@ -122,6 +168,11 @@ pub fn Tree.orphans(self) -> List<Override> {
   }
 
   found
+}
+
+// Returns the kind of a list's override of an item, apart from a move.
+fn Tree.change_kind(self, list: ListId, item: ItemId) -> Kind? {
+  kind_of(try @layer(list).changes.get(item))
 }
 
 fn kind_of<T: Owned>(change: Change<T>) -> Kind {

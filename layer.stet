@@ -30,6 +30,10 @@ pub fn Layer.moved_items(self) -> List<ItemId> {
   @order.skipped.marks.map(mark => mark.item).filter(item => not @has_removed(item))
 }
 
+pub fn Layer.has_moved(self, item: ItemId) -> Bool {
+  @order.skipped.find(item) is not none and not @has_removed(item)
+}
+
 pub fn Layer.has_removed(self, item: ItemId) -> Bool { @changes.get(item) is some(:removed) }
 
 pub fn Layer.insert(edit self, at: Int, item: ItemId, take value: T) -> Edit {

@@ -49,6 +49,11 @@ pub fn Order.source(self, at: Int) -> Source {
   if @placed.get(at) is some(item) { :placed(item) } else { :inherited(@position_in_parent(at)) }
 }
 
+// Returns the position here of the item at a position of the parent, or none if it's skipped.
+pub fn Order.inherited_position(self, parent_at: Int) -> Int? {
+  if @skipped.get(parent_at) is none { @position_here(parent_at) } else { none }
+}
+
 // Inserts an item that the list doesn't have. If the parent has it, and this is a place where it
 // would be anyway, then that's no difference, and it's inherited.
 pub fn Order.place(edit self, at: Int, item: ItemId) {
@@ -80,13 +85,9 @@ pub fn Order.inherit(edit self, parent_at: Int) -> Int {
 // Takes over the item that the parent removed, so that this list reads as it did. Returns the
 // item's position here, or none if this list doesn't have it.
 pub fn Order.take_over(edit self, parent_at: Int, item: ItemId) -> Int? {
-  if @skipped.get(parent_at) is not none {
-    @skipped.remove(parent_at)
-    return @placed.find(item)
-  }
-
-  at = @position_here(parent_at)
+  inherited = @inherited_position(parent_at)
   @skipped.remove(parent_at)
+  at = inherited else return @placed.find(item)
   @placed.set(at, item)
   at
 }
