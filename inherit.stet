@@ -39,12 +39,14 @@ pub data Origin {
 }
 
 // Why a call was refused. A call that's refused changes nothing.
-pub type Refusal = no_such_position(Int)
+pub type Refusal = no_such_position(Int) | no_such_override | not_an_orphan
 
 Refusal is Shown {
   fn text(self) -> Text {
     match self {
       :no_such_position(at) => "the list has no position {at}"
+      :no_such_override => "the list has no such override"
+      :not_an_orphan => "that override isn't an orphan"
     }
   }
 }
@@ -104,7 +106,8 @@ pub fn Tree.item_at(self, list: ListId, at: Int) -> ItemId? {
   }
 }
 
-// Returns the value that an item has in a list, or none if neither it nor an ancestor has the item.
+// Returns the value that an item has in a list, or would have if it hadn't been removed. Returns
+// none if neither the list nor an ancestor has the item.
 pub fn Tree.value_of(self, list: ListId, item: ItemId) -> read T? {
   var current = list
   loop {
@@ -170,6 +173,39 @@ pub fn Tree.orphans(self) -> List<Override> {
   found
 }
 
+// Says whether an override exists now. One that was looked up before an edit may not.
+pub fn Tree.has_override(self, override: Override) -> Bool {
+  Override { list, item, kind } = override
+  if @parent(list) is none { return false }
+  if kind == :move { @layer(list).has_moved(item) } else { @change_kind(list, item) == kind }
+}
+
+// Drops an override, so that the list follows its parent in that respect. An addition or an orphan
+// leaves the list, and the orphans that this makes below it are returned.
+pub fn Tree.revert(edit self, override: Override) -> List<Override> fails Refusal {
+  if not @has_override(override) { fail :no_such_override }
+  Override { list, item, kind } = override
+  match kind {
+    :addition | :orphan => {
+      return @take_out(list, @layer(list).position_of_placed(item), item, is_override: false)
+    }
+    :removal => if @layer(list).revert_removal(item) is some(insertion) {
+      @pass_down(list, insertion)
+    }
+    :replacement => @layer(list).revert_replacement(item)
+    :move => @pass_down(list, @layer(list).revert_move(item))
+  }
+
+  []
+}
+
+// Accepts an orphan as an addition of its list, so that it's no longer reported.
+pub fn Tree.keep(edit self, orphan: Override) fails Refusal {
+  if not @has_override(orphan) { fail :no_such_override }
+  if orphan.kind != :orphan { fail :not_an_orphan }
+  @layer(orphan.list).keep(orphan.item)
+}
+
 // Returns the kind of a list's override of an item, apart from a move.
 fn Tree.change_kind(self, list: ListId, item: ItemId) -> Kind? {
   kind_of(try @layer(list).changes.get(item))
@@ -204,10 +240,7 @@ pub fn Tree.push(edit self, list: ListId, take value: T) -> ignorable ItemId {
 // keeps its replacement, and those new orphans are returned.
 pub fn Tree.remove(edit self, list: ListId, at: Int) -> List<Override> fails Refusal {
   item = @item_at(list, at) else fail :no_such_position(at)
-  is_override = @parent(list) is some(parent) and @value_of(parent, item) is not none
-  orphans = @pass_down(list, @layer(list).remove(at, item, is_override))
-  if not is_override { @forget_removals(list, item) }
-  orphans
+  @take_out(list, at, item, is_override: @is_above(list, item))
 }
 
 // Gives the item at a position a new value, in this list and those below it that haven't replaced
@@ -230,6 +263,23 @@ fn Tree.add(edit self, list: ListId, at: Int, take value: T) -> ItemId {
   @items_made += 1
   @pass_down(list, @layer(list).insert(at, item, value))
   item
+}
+
+fn Tree.take_out(
+  edit self,
+  list: ListId,
+  at: Int,
+  item: ItemId,
+  is_override: Bool,
+) -> List<Override> {
+  orphans = @pass_down(list, @layer(list).remove(at, item, is_override))
+  if not @is_above(list, item) { @forget_removals(list, item) }
+  orphans
+}
+
+// Whether any ancestor of the list has the item.
+fn Tree.is_above(self, list: ListId, item: ItemId) -> Bool {
+  @parent(list) is some(parent) and @value_of(parent, item) is not none
 }
 
 // Has every list below this one follow an edit of it, and returns the orphans that this makes. Only

@@ -30,6 +30,11 @@ pub fn Layer.moved_items(self) -> List<ItemId> {
   @order.skipped.marks.map(mark => mark.item).filter(item => not @has_removed(item))
 }
 
+// Returns the position of an item that this list added, moved or has as an orphan.
+pub fn Layer.position_of_placed(self, item: ItemId) -> Int {
+  @order.placed.find(item) else panic("an addition, a move or an orphan has a place of its own")
+}
+
 pub fn Layer.has_moved(self, item: ItemId) -> Bool {
   @order.skipped.find(item) is not none and not @has_removed(item)
 }
@@ -53,8 +58,8 @@ pub fn Layer.replace(edit self, item: ItemId, take value: T) {
   @changes[item] = change
 }
 
-// Removes the item at a position. If an ancestor has the item, the removal is an override, which
-// has to be remembered.
+// Removes the item at a position. A removal that's an override is remembered, and keeps the item
+// out of this list whatever the parent does.
 pub fn Layer.remove(edit self, at: Int, item: ItemId, is_override: Bool) -> Edit {
   if is_override { @changes[item] = :removed } else { _ = @changes.swap_remove(item) }
   @order.remove(at, item)
@@ -67,6 +72,26 @@ pub fn Layer.move(edit self, from: Int, to: Int, item: ItemId) -> Edit {
   :swapped(Swap.of_move(from, to))
 }
 
+pub fn Layer.revert_replacement(edit self, item: ItemId) { _ = @changes.swap_remove(item) }
+
+// Returns none if the item doesn't come back yet, because the parent doesn't have it either.
+pub fn Layer.revert_removal(edit self, item: ItemId) -> Edit? {
+  @forget_removal(item)
+  :inserted(try @order.restore(item), item)
+}
+
+pub fn Layer.revert_move(edit self, item: ItemId) -> Edit {
+  from = @position_of_placed(item)
+  @order.remove(from, item)
+  to = @order.restore(item) else panic("the parent has every moved item")
+  :swapped(Swap.of_move(from, to))
+}
+
+// Turns an orphan into an addition.
+pub fn Layer.keep(edit self, item: ItemId) {
+  if @take_value(item) is some(value) { @changes[item] = :added(value) }
+}
+
 // Forgets the removal of an item that no ancestor has any more.
 pub fn Layer.forget_removal(edit self, item: ItemId) {
   if @has_removed(item) { _ = @changes.swap_remove(item) }
@@ -74,10 +99,25 @@ pub fn Layer.forget_removal(edit self, item: ItemId) {
 
 pub fn Layer.follow(edit self, parent_edit: Edit) -> Effect {
   match parent_edit {
-    :inserted(parent_at, item) => :edited(:inserted(@order.inherit(parent_at), item))
+    :inserted(parent_at, item) => @follow_insertion(parent_at, item)
     :removed(parent_at, item) => @follow_removal(parent_at, item)
     :swapped(swap) => :edited(:swapped(@order.follow_swap(swap)))
   }
+}
+
+// The item may be one that's coming back, which this list already removed or has its own version
+// of.
+fn Layer.follow_insertion(edit self, parent_at: Int, item: ItemId) -> Effect {
+  if @has_removed(item) {
+    @order.skip(parent_at, item)
+    return :unchanged
+  }
+
+  at = @order.placed.find(item) else return :edited(:inserted(@order.inherit(parent_at), item))
+  @order.skip(parent_at, item)
+  @order.settle(at, item)
+  if @take_value(item) is some(value) { @changes[item] = :replaced(value) }
+  :unchanged
 }
 
 fn Layer.follow_removal(edit self, parent_at: Int, item: ItemId) -> Effect {

@@ -54,15 +54,19 @@ pub fn Order.inherited_position(self, parent_at: Int) -> Int? {
   if @skipped.get(parent_at) is none { @position_here(parent_at) } else { none }
 }
 
-// Inserts an item that the list doesn't have. If the parent has it, and this is a place where it
-// would be anyway, then that's no difference, and it's inherited.
+// Inserts an item that the list doesn't have.
 pub fn Order.place(edit self, at: Int, item: ItemId) {
-  if @skipped.find(item) is some(parent_at)
-      and @skipped.blanks_before(parent_at) == @placed.blanks_before(at) {
+  @placed.insert(at, item)
+  @settle(at, item)
+}
+
+// If a placed item is somewhere that it could be without a move, then that's no difference from the
+// parent, so it's inherited instead. The list reads as it did.
+pub fn Order.settle(edit self, at: Int, item: ItemId) {
+  parent_at = @skipped.find(item) else return
+  if @skipped.blanks_before(parent_at) == @placed.blanks_before(at) {
     @skipped.set(parent_at, none)
-    @placed.insert(at, none)
-  } else {
-    @placed.insert(at, item)
+    @placed.set(at, none)
   }
 }
 
@@ -80,6 +84,16 @@ pub fn Order.inherit(edit self, parent_at: Int) -> Int {
   @skipped.insert(parent_at, none)
   @placed.insert(at, none)
   at
+}
+
+// Skips the item that the parent inserted, so that this list reads as it did.
+pub fn Order.skip(edit self, parent_at: Int, item: ItemId) { @skipped.insert(parent_at, item) }
+
+// Inherits a skipped item again, and returns its position here. Returns none if it wasn't skipped.
+pub fn Order.restore(edit self, item: ItemId) -> Int? {
+  parent_at = try @skipped.find(item)
+  @skipped.remove(parent_at)
+  @inherit(parent_at)
 }
 
 // Takes over the item that the parent removed, so that this list reads as it did. Returns the

@@ -1,7 +1,7 @@
 // The lists that the examples in this folder start from. Each item is one letter, so that a list
 // can be written as a word.
 
-import inherit { Kind, ListId, Tree }
+import inherit { Kind, ListId, Override, Tree }
 
 // Returns a tree, its base, a list that's derived from the base, and one that's derived from that.
 pub fn three_levels(letters: Str) -> (Tree<Char>, ListId, ListId, ListId) {
@@ -22,4 +22,10 @@ pub fn differences(tree: Tree<Char>, list: ListId) -> List<(Kind, Char)> {
     letter = tree.value_of(list, override.item) else panic("an override's item has a value")
     (override.kind, letter)
   })
+}
+
+// Returns the first of a list's overrides that's of this kind.
+pub fn first_override(tree: Tree<Char>, list: ListId, kind: Kind) -> Override {
+  tree.overrides(list).first_where(override => override.kind == kind)
+    else panic("there's no {kind}")
 }
