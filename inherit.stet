@@ -199,11 +199,60 @@ pub fn Tree.revert(edit self, override: Override) -> List<Override> fails Refusa
   []
 }
 
+// Makes an override in the parent instead, from where it flows down to the parent's other lists.
+// This list reads as it did. An added or moved item goes just after the item that it's attached to.
+// If it's a removal, the orphans that this makes in other lists are returned.
+pub fn Tree.promote(edit self, override: Override) -> List<Override> fails Refusal {
+  if not @has_override(override) { fail :no_such_override }
+  Override { list, item, kind } = override
+  parent = @parent(list) else panic("the base has no overrides")
+  match kind {
+    :addition | :orphan => @promote_addition(list, parent, item)
+    :removal => return @promote_removal(list, parent, item)
+    :replacement => @promote_replacement(list, parent, item)
+    :move => @promote_move(list, parent, item)
+  }
+
+  []
+}
+
 // Accepts an orphan as an addition of its list, so that it's no longer reported.
 pub fn Tree.keep(edit self, orphan: Override) fails Refusal {
   if not @has_override(orphan) { fail :no_such_override }
   if orphan.kind != :orphan { fail :not_an_orphan }
   @layer(orphan.list).keep(orphan.item)
+}
+
+fn Tree.promote_addition(edit self, list: ListId, parent: ListId, item: ItemId) {
+  at = @layer(list).order.after_anchor(@layer(list).position_of_placed(item))
+  value = @layer(list).take_value(item) else panic("an addition has a value")
+  @pass_down(parent, @layer(parent).insert(at, item, value))
+}
+
+fn Tree.promote_removal(edit self, list: ListId, parent: ListId, item: ItemId) -> List<Override> {
+  var orphans = List<Override>()
+  if @layer(list).order.skipped.find(item) is some(at) {
+    orphans = @take_out(parent, at, item, is_override: @is_above(parent, item))
+  } else {
+    @layer(parent).remember_removal(item)
+  }
+
+  @layer(list).forget_removal(item)
+  orphans
+}
+
+fn Tree.promote_replacement(edit self, list: ListId, parent: ListId, item: ItemId) {
+  value = @layer(list).take_value(item) else panic("a replacement has a value")
+  @layer(parent).replace(item, value)
+}
+
+fn Tree.promote_move(edit self, list: ListId, parent: ListId, item: ItemId) {
+  order = @layer(list).order
+  from = order.skipped.find(item) else panic("the parent has every moved item")
+  gap = order.after_anchor(@layer(list).position_of_placed(item))
+  to = if from < gap { gap - 1 } else { gap }
+  @pass_down(parent, @layer(parent).move(from, to, item))
+  @layer(list).settle(item)
 }
 
 // Returns the kind of a list's override of an item, apart from a move.

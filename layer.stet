@@ -41,8 +41,10 @@ pub fn Layer.has_moved(self, item: ItemId) -> Bool {
 
 pub fn Layer.has_removed(self, item: ItemId) -> Bool { @changes.get(item) is some(:removed) }
 
+// Inserts an item that this list doesn't have. The parent only has it if it's an orphan that was
+// promoted to the list that had removed its original.
 pub fn Layer.insert(edit self, at: Int, item: ItemId, take value: T) -> Edit {
-  @changes[item] = :added(value)
+  @changes[item] = if @order.skipped.find(item) is none { :added(value) } else { :replaced(value) }
   @order.place(at, item)
   :inserted(at, item)
 }
@@ -92,7 +94,13 @@ pub fn Layer.keep(edit self, item: ItemId) {
   if @take_value(item) is some(value) { @changes[item] = :added(value) }
 }
 
-// Forgets the removal of an item that no ancestor has any more.
+// Stops counting an item as moved, if it's where the parent now has it.
+pub fn Layer.settle(edit self, item: ItemId) { @order.settle(@position_of_placed(item), item) }
+
+// Records the removal of an item that the parent doesn't have at present.
+pub fn Layer.remember_removal(edit self, item: ItemId) { @changes[item] = :removed }
+
+// Forgets the removal of an item that the parent doesn't have at present.
 pub fn Layer.forget_removal(edit self, item: ItemId) {
   if @has_removed(item) { _ = @changes.swap_remove(item) }
 }
@@ -132,7 +140,7 @@ fn Layer.follow_removal(edit self, parent_at: Int, item: ItemId) -> Effect {
 }
 
 // Forgets what this list has done to an item, and returns the value that it gave it.
-fn Layer.take_value(edit self, item: ItemId) -> T? {
+pub fn Layer.take_value(edit self, item: ItemId) -> T? {
   match take (try @changes.swap_remove(item)) {
     :added(value) | :replaced(value) | :orphaned(value) => value
     :removed => none

@@ -54,6 +54,13 @@ pub fn Order.inherited_position(self, parent_at: Int) -> Int? {
   if @skipped.get(parent_at) is none { @position_here(parent_at) } else { none }
 }
 
+// Returns the parent's position just after the item that a position here is attached to, or 0 if
+// it's attached to the front.
+pub fn Order.after_anchor(self, at: Int) -> Int {
+  inherited = @placed.blanks_before(at)
+  if inherited == 0 { 0 } else { @skipped.after_blanks(inherited - 1) + 1 }
+}
+
 // Inserts an item that the list doesn't have.
 pub fn Order.place(edit self, at: Int, item: ItemId) {
   @placed.insert(at, item)
