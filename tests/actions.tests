@@ -1,0 +1,85 @@
+// Turns arbitrary numbers into valid calls on a tree, for the tests that try many histories.
+
+import inherit { ListId, Override, Tree }
+import random
+
+pub type Verb = derive | insert | remove | replace | move | revert | promote | keep
+
+// The numbers pick a list, and positions or an override in it.
+pub data Step { verb: Verb, list: u8, first: u8, second: u8 }
+
+pub type Action =
+  | derive
+  | insert(Int, Int)
+  | remove(Int)
+  | replace(Int, Int)
+  | move(Int, Int)
+  | revert(Override)
+  | promote(Override)
+  | keep(Override)
+
+// Few lists and few items make it likely that two lists override the same item.
+const max_lists = 7
+
+// Every value that's stored is a new number, so that a value in the wrong place is noticed.
+pub data World { tree: Tree<Int>, lists: List<ListId>, next_value: Int }
+
+// Starts with three items, a chain of four lists, and one more list beside the third.
+pub fn World.new() -> World {
+  var tree = Tree<Int>.new([0, 1, 2])
+  var lists: List<ListId> = [tree.base()]
+  for parent in [0, 1, 2, 1] { lists.push(tree.derive(lists[parent])) }
+  World { tree, lists, next_value: 3 }
+}
+
+// Returns none if there's nothing in the list for the step to act on.
+pub fn World.choose(edit self, step: Step) -> (ListId, Action)? {
+  list = try pick(@lists, step.list)
+  size = @tree.size(list)
+  positions = List.filled_by(size, at => at)
+  overrides = @tree.overrides(list)
+  @next_value += 1
+  action: Action = match step.verb {
+    :derive => if @lists.size < max_lists { :derive } else { return none }
+    :insert => :insert(Int(step.first) % (size + 1), @next_value)
+    :remove => :remove(try pick(positions, step.first))
+    :replace => :replace(try pick(positions, step.first), @next_value)
+    :move => :move(try pick(positions, step.first), try pick(positions, step.second))
+    :revert => :revert(try pick(overrides, step.first))
+    :promote => :promote(try pick(overrides, step.first))
+    :keep => :keep(try pick(overrides.filter(override => override.kind == :orphan), step.first))
+  }
+
+  (list, action)
+}
+
+// Returns the orphans that the call reported.
+pub fn World.apply(edit self, list: ListId, action: Action) -> List<Override> {
+  match action {
+    :derive => @lists.push(@tree.derive(list))
+    :insert(at, value) => _ = @tree.insert(list, at, value)
+    :remove(at) => return @tree.remove(list, at)
+    :replace(at, value) => @tree.replace(list, at, value)
+    :move(from, to) => @tree.move(list, from, to)
+    :revert(override) => return @tree.revert(override)
+    :promote(override) => return @tree.promote(override)
+    :keep(orphan) => @tree.keep(orphan)
+  }
+
+  []
+}
+
+// Generated lists of steps are mostly short, and some cases take a dozen steps to set up.
+pub fn long_history(seed: Int) -> List<Step> {
+  var rng = random.new(u64(seed))
+  List.filled_by(120, _ => Step {
+    verb: Verb.all[rng.below(Verb.all.size)],
+    list: u8(rng.below(256)),
+    first: u8(rng.below(256)),
+    second: u8(rng.below(256)),
+  })
+}
+
+fn pick<T: Copy>(choices: [T], number: u8) -> T? {
+  if choices.is_empty() { none } else { choices[Int(number) % choices.size] }
+}

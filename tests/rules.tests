@@ -1,0 +1,119 @@
+// Checks the rules in NOTES.md after every step of many histories, by comparing the tree with a
+// copy from before the step.
+
+import inherit { ItemId, ListId, Override, Tree }
+
+import ./actions { Action, Step, World, long_history }
+
+test "the rules hold in any history" (steps: List<Step>) { check_history(steps) }
+
+test "the rules hold in long histories" {
+  set_time_limit(120s)
+  for seed in 0..100 { check_history(long_history(seed)) }
+}
+
+fn check_history(steps: [Step]) {
+  var world = World.new()
+  for step in steps {
+    (edited, action) = world.choose(step) else continue
+    before = copy world
+    reported = world.apply(edited, action)
+    check_edited_list(before.tree, world.tree, edited, action)
+    expect reported == world.tree.orphans().filter(orphan => not before.tree.has_override(orphan))
+
+    // A promotion is an edit of the parent.
+    top = if action is :promote(_) { parent_of(world.tree, edited) } else { edited }
+    for list in before.lists {
+      check_list(world.tree, list)
+      if list == edited or list == top { continue }
+      check_own_work_is_kept(before.tree, world.tree, list)
+      if is_below(world.tree, list, top) {
+        check_order_is_kept(items(before.tree, list), items(world.tree, list), action)
+      } else {
+        expect world.tree.values(list) == before.tree.values(list)
+      }
+    }
+  }
+
+  // Whatever has happened, reverting every override leads back to the base.
+  for list in world.lists {
+    while world.tree.overrides(list).first() is some(override) { _ = world.tree.revert(override) }
+    expect world.tree.values(list) == world.tree.values(world.tree.base())
+  }
+}
+
+// A list's own edits do what they would to an ordinary list.
+fn check_edited_list(before: Tree<Int>, after: Tree<Int>, list: ListId, action: Action) {
+  var expected = before.values(list)
+  match action {
+    :insert(at, value) => expected.insert(at, value)
+    :remove(at) => _ = expected.remove(at)
+    :replace(at, value) => expected[at] = value
+    :move(from, to) => {
+      value = expected.remove(from)
+      expected.insert(to, value)
+    }
+    :derive => {}
+    :promote(override) | :keep(override) => expect not after.has_override(override)
+    :revert(override) => {
+      expect after.overrides(list) == before.overrides(list).filter(other => other != override)
+      return
+    }
+  }
+
+  expect after.values(list) == expected
+}
+
+fn check_list(tree: Tree<Int>, list: ListId) {
+  for at, item in items(tree, list) { expect tree.position_of(list, item) == at }
+  if tree.parent(list) is some(parent) and tree.overrides(list).is_empty() {
+    expect tree.values(list) == tree.values(parent)
+  }
+}
+
+// Nothing that another list does takes away a value of mine, or brings back what I've removed.
+fn check_own_work_is_kept(before: Tree<Int>, after: Tree<Int>, list: ListId) {
+  for override in before.overrides(list) {
+    position = after.position_of(list, override.item)
+    match override.kind {
+      :addition | :replacement | :orphan => {
+        expect position is some(at) and after.get(list, at) == before.value_of(list, override.item)
+      }
+      :removal => expect position is none
+      :move => {}
+    }
+
+    parent = parent_of(after, list)
+    if override.kind == :replacement and after.position_of(parent, override.item) is none {
+      expect after.orphans().has(Override { ..override, kind: :orphan })
+    }
+  }
+}
+
+// Only a move in an ancestor changes the order of what a list already had.
+fn check_order_is_kept(before: [ItemId], after: [ItemId], action: Action) {
+  is_move = match action {
+    :move(_, _) => true
+    :revert(override) | :promote(override) => override.kind == :move
+    else => false
+  }
+
+  if is_move {
+    expect before.sorted() == after.sorted()
+  } else {
+    expect before.filter(item => after.has(item)) == after.filter(item => before.has(item))
+    expect (before.size - after.size).abs() <= 1
+  }
+}
+
+fn items(tree: Tree<Int>, list: ListId) -> List<ItemId> {
+  List.filled_by(tree.size(list), at => tree.item_at(list, at) else panic("it's within the size"))
+}
+
+fn parent_of(tree: Tree<Int>, list: ListId) -> ListId {
+  tree.parent(list) else panic("a list with overrides has a parent")
+}
+
+fn is_below(tree: Tree<Int>, list: ListId, ancestor: ListId) -> Bool {
+  tree.parent(list) is some(parent) and (parent == ancestor or is_below(tree, parent, ancestor))
+}
