@@ -18,6 +18,7 @@ import ./item_id { ItemId }
 import ./sparse { Sparse }
 
 pub type Order { pub readonly skipped: Sparse, pub readonly placed: Sparse }
+  claim @skipped.blanks(@skipped.size) == @placed.blanks(@placed.size)
 
 // What is at a position: an item that the list placed there, or the one at a position of the
 // parent.
@@ -70,6 +71,8 @@ pub fn Order.place(edit self, at: Int, item: ItemId) {
 // If a placed item is somewhere that it could be without a move, then that's no difference from the
 // parent, so it's inherited instead. The list reads as it did.
 pub fn Order.settle(edit self, at: Int, item: ItemId) {
+  proved require @placed.cell(at) == item
+
   parent_at = @skipped.find(item) else return
   if @skipped.blanks_before(parent_at) == @placed.blanks_before(at) {
     @skipped.set(parent_at, none)
@@ -133,4 +136,29 @@ fn Order.position_in_parent(self, at: Int) -> Int {
 // The reverse of `position_in_parent`.
 fn Order.position_here(self, parent_at: Int) -> Int {
   @placed.after_blanks(@skipped.blanks_before(parent_at))
+}
+
+// Whether this order gives `list` when the parent's items are `parent`. The claims in proved.stet
+// are written in terms of it.
+pub spec fn Order.gives(self, parent: [ItemId], list: [ItemId]) -> Bool {
+  parent.size == @skipped.size
+    and list.size == @placed.size
+    and (every p in 0..parent.size {
+      if @skipped.cell(p) is some(item) { parent[p] == item }
+    })
+    and (every i in 0..list.size {
+      if @placed.cell(i) is some(item) { list[i] == item }
+    })
+    and every i in 0..list.size {
+      every p in 0..parent.size {
+        if @pairs(i, p) { list[i] == parent[p] }
+      }
+    }
+}
+
+// Whether a position of this list inherits the item at a position of the parent.
+pub spec fn Order.pairs(self, at: Int, parent_at: Int) -> Bool {
+  @placed.cell(at) is none
+    and @skipped.cell(parent_at) is none
+    and @placed.blanks(at) == @skipped.blanks(parent_at)
 }
