@@ -33,8 +33,6 @@ pub proof fn no_overrides_equals_parent(order: Order, parent: [ItemId], list: [I
   require order.skipped.marks.is_empty(), order.placed.marks.is_empty()
 
   claim list == parent
-
-  prove every i in 0..list.size { order.pairs(i, i) }
 }
 
 // A list's own edits are those of an ordinary list, and are passed down as what they were.

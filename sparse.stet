@@ -50,7 +50,7 @@ pub fn Sparse.after_blanks(self, count: Int) -> Int {
 
   var low = 0, high = @marks.size
   while low < high {
-    invariant 0 <= low <= high <= @marks.size
+    // The marks below `low` come before the answer, and those from `high` on come after it.
     invariant low == 0 or @marks[low - 1].at - (low - 1) <= count
     invariant high == @marks.size or @marks[high].at - high > count
 
@@ -58,7 +58,6 @@ pub fn Sparse.after_blanks(self, count: Int) -> Int {
     if @marks[middle].at - middle <= count { low = middle + 1 } else { high = middle }
   }
 
-  proof rank_is(@marks, count + low, low)
   count + low
 }
 
@@ -178,6 +177,7 @@ pub spec fn Sparse.cell(self, at: Int) -> ItemId? {
 // How many blank cells come before a position.
 pub spec fn Sparse.blanks(self, at: Int) -> Int {
   opaque
+
   at - rank(@marks, at)
 }
 

@@ -35,10 +35,7 @@ pub proof fn blank_exists(cells: Sparse, count: Int, end: Int) {
     any at in 0..end { cells.cell(at) is none and cells.blanks(at) == count }
   }
 
-  if end > 0 {
-    blanks_rise(cells, end - 1, end)
-    blank_exists(cells, count, end - 1)
-  }
+  if end > 0 { blank_exists(cells, count, end - 1) }
 }
 
 proof fn rank_is(marks: [Mark], at: Int, index: Int) {
@@ -103,16 +100,6 @@ proof fn swap_keeps_order(before: [Mark], after: [Mark], start: Int, middle: Int
   claim is_in_order(after)
 
   prove every i in 1..after.size { after[i - 1].at < after[i].at }
-
-  rising_is_in_order(after)
-}
-
-proof fn rising_is_in_order(marks: [Mark]) {
-  require every i in 1..marks.size { marks[i - 1].at < marks[i].at }
-
-  claim is_in_order(marks)
-
-  if marks.size > 0 { rising_is_in_order(marks[..marks.size - 1]) }
 }
 
 proof fn swap_moves_cell(
