@@ -2,7 +2,8 @@
 
 ## Open questions about the spec
 - **Does a replacement whose original disappears stay in the list?** The spec only says that it's reported and not lost. Here it stays where it was, as an *orphan*, so a caller who ignores the report loses nothing.
-- **Do additions follow their anchor when the list moves that anchor itself?** Here they don't. A list's own edits act as on an ordinary list, so a move takes one item. They do follow when an ancestor moves it.
+- **Do additions follow their anchor when the list moves that anchor itself?** Here they don't. A list's own edits act as on an ordinary list, so a move, or reverting one, takes one item. They do follow when an ancestor moves it.
+- **Should a tree be saved, or a list be deleted or given another parent?** The spec asks for none of these, so a tree lives in memory, and a list stays where it was derived.
 
 ## Rules that must always hold
 1. A list without overrides always equals its parent.
@@ -12,3 +13,15 @@
 5. A replacement of mine whose original disappears is reported, and never silently lost.
 6. Promoting an override never changes how my list reads.
 7. A derived list stores only its differences from its parent.
+
+## Other rules
+- A moved item and an orphan are attached to the item before them, as an addition is.
+- An item that's moved to where it could be without a move, such as back to where it was, isn't overridden. It follows the parent again.
+- A replacement is an override even if its value equals the parent's.
+- Removing an item drops the list's own replacement and move of it. Reverting that removal brings back the parent's version, at the parent's place.
+- Additions that lost their anchor don't go back to it if it returns.
+- A list's move of an item ends when the parent loses the item.
+- A list's removal of an item lasts while any ancestor has the item, so it holds if the parent removes the item too and then brings it back. Once no ancestor has the item, the removal is forgotten.
+- If its original comes back, an orphan is a replacement again, even if it was kept. It stays where it is, which counts as a move if the parent has it elsewhere.
+- A promotion is an edit of the parent. So promoting a replacement or a removal overwrites or drops the parent's own value for that item.
+- A promoted addition or move goes just after the nearest earlier item that the list inherits in place, or to the front. Promoting an orphan puts the item back in the parent in the same way.

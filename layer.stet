@@ -60,8 +60,8 @@ pub fn Layer.replace(edit self, item: ItemId, take value: T) {
   @changes[item] = change
 }
 
-// Removes the item at a position. A removal that's an override is remembered, and keeps the item
-// out of this list whatever the parent does.
+// Removes the item at a position. A removal that's an override is remembered, so that the item
+// stays out of this list if the parent removes it too and then brings it back.
 pub fn Layer.remove(edit self, at: Int, item: ItemId, is_override: Bool) -> Edit {
   if is_override { @changes[item] = :removed } else { _ = @changes.swap_remove(item) }
   @order.remove(at, item)
