@@ -63,7 +63,7 @@ NOTES.md has the finer points.
 
 ## Speed
 
-`get` makes a few binary searches and a hash lookup for each level above the list. An edit takes time in proportion to the list's own overrides (or the base's items), plus the lists below it and their overrides. With a million items and three levels, bench/main.stet measured about 1 µs for a `get`. An edit of the base took under 1 ms, both there and with 10,000 branches of 1,000 items.
+`get` makes a few binary searches and a hash lookup for each level above the list. An edit takes time in proportion to the list's own overrides (or the base's items), plus the lists below it and their overrides. With a million items and three levels, bench/main.stet measured under 2 µs for a `get`. An edit of the base took under 1 ms, both there and with 10,000 branches of 1,000 items.
 
 ## What's proved
 
