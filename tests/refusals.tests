@@ -1,0 +1,68 @@
+// Makes every kind of bad call after each step of many histories. Each has to be refused for the
+// right reason, and leave all that a user can see as it was.
+
+import inherit { ItemId, Kind, ListId, Origin, Override, Tree }
+
+import ./actions { Step, World, long_history }
+
+test "a refused call changes nothing in any history" (steps: List<Step>) { check_history(steps) }
+
+test "a refused call changes nothing in long histories" {
+  set_time_limit(120s)
+  for seed in 2000..2020 { check_history(long_history(seed)) }
+}
+
+fn check_history(steps: [Step]) {
+  // This keeps the items that are long gone too, since a caller may still hold their overrides.
+  var world = World.new(), known = Set<ItemId>()
+  for step in steps {
+    (list, action) = world.choose(step) else continue
+    for row in view_of(world.tree, list).rows { known.add(row.item) }
+    _ = world.apply(list, action)
+
+    before = world.lists.map(each_list => view_of(world.tree, each_list))
+    try_bad_positions(edit world.tree, list)
+    for item in known { try_bad_overrides(edit world.tree, list, item) }
+    expect world.lists.map(each_list => view_of(world.tree, each_list)) == before
+  }
+}
+
+fn try_bad_positions(edit tree: Tree<Int>, list: ListId) {
+  size = tree.size(list)
+  for at in [Int.min_value(), -1, size, size + 1, Int.max_value()] {
+    if at != size { expect tree.insert(list, at, -1) fails :no_such_position(at) }
+    expect tree.remove(list, at) fails :no_such_position(at)
+    expect tree.replace(list, at, -1) fails :no_such_position(at)
+    expect tree.move(list, at, 0) fails :no_such_position(at)
+    if size > 0 { expect tree.move(list, 0, at) fails :no_such_position(at) }
+  }
+}
+
+fn try_bad_overrides(edit tree: Tree<Int>, list: ListId, item: ItemId) {
+  overrides = tree.overrides(list)
+  for kind in Kind.all {
+    override = Override { list, item, kind }
+    expect tree.has_override(override) == overrides.has(override)
+    if not overrides.has(override) {
+      expect tree.revert(override) fails :no_such_override
+      expect tree.promote(override) fails :no_such_override
+      expect tree.keep(override) fails :no_such_override
+    } else if kind != :orphan {
+      expect tree.keep(override) fails :not_an_orphan
+    }
+  }
+}
+
+data Row { item: ItemId, value: Int, origin: Origin? }
+data View { rows: List<Row>, overrides: List<Override> }
+
+fn view_of(tree: Tree<Int>, list: ListId) -> View {
+  values = tree.values(list)
+  rows = List.filled_by(values.size, at => Row {
+    item: tree.item_at(list, at) else panic("it's within the size"),
+    value: values[at],
+    origin: tree.origin(list, at),
+  })
+
+  View { rows, overrides: tree.overrides(list) }
+}
