@@ -7,18 +7,13 @@ pub module
 import ./item_id
 import ./layer { Change, Layer }
 import ./order { Edit }
+import ./shape { Shape }
 
 // Names one item. It's the same in every list that has the item, and is never reused.
 pub type ItemId = item_id.ItemId
 
 // Names one list. Use it only with the tree that it came from, or a copy of that tree.
-pub type ListId { index: Size }
-
-pub ListId is Equal
-
-ListId is Shown {
-  fn text(self) -> Text { "list {@index}" }
-}
+pub type ListId = shape.ListId
 
 // The ways in which a list can differ from its parent. An orphan is a replacement whose original
 // has disappeared from the parent. It stays in its list, where it was.
@@ -51,34 +46,29 @@ Refusal is Shown {
   }
 }
 
-type Node<T: Owned> { parent: ListId?, children: List<ListId>, layer: Layer<T> }
-
 // A base list, and all the lists that are derived from it or from each other.
-pub type Tree<T: Owned> { nodes: List<Node<T>>, items_made: Int }
+pub type Tree<T: Owned> { shape: Shape, layers: List<Layer<T>>, items_made: Int }
 
 // Makes a tree whose base list has these values.
 pub fn Tree.new(take values: List<T>) -> Tree<T> {
-  base = Node<T> { parent: none, children: [], layer: Layer.new(0) }
-  var tree = Tree { nodes: [base], items_made: 0 }
+  var tree = Tree<T> { shape: Shape.new(), layers: [Layer.new(0)], items_made: 0 }
   for value in take values { tree.push(tree.base(), value) }
   tree
 }
 
-pub fn Tree.base(self) -> ListId { ListId { index: 0 } }
+pub fn Tree.base(self) -> ListId { ListId.at(0) }
 
 // Adds a list that has no overrides yet.
 pub fn Tree.derive(edit self, parent: ListId) -> ListId {
-  list = ListId { index: @nodes.size }
-  @nodes.push(Node { parent, children: [], layer: Layer.new(@size(parent)) })
-  @node(parent).children.push(list)
-  list
+  @layers.push(Layer.new(@size(parent)))
+  @shape.add(parent)
 }
 
 // Returns none for the base.
-pub fn Tree.parent(self, list: ListId) -> ListId? { @node(list).parent }
+pub fn Tree.parent(self, list: ListId) -> ListId? { @shape.parent(list) }
 
 // Returns the lists that were derived directly from this one, oldest first.
-pub fn Tree.children(self, list: ListId) -> [ListId] { @node(list).children }
+pub fn Tree.children(self, list: ListId) -> [ListId] { @shape.children(list) }
 
 // Reading
 
@@ -166,8 +156,8 @@ pub fn Tree.overrides(self, list: ListId) -> List<Override> {
 // Returns every orphan in the tree, those of the oldest list first.
 pub fn Tree.orphans(self) -> List<Override> {
   var found = List<Override>()
-  for index in 0..@nodes.size {
-    found.append(@overrides(ListId { index }).filter(override => override.kind == :orphan))
+  for index in 0..@layers.size {
+    found.append(@overrides(ListId.at(index)).filter(override => override.kind == :orphan))
   }
 
   found
@@ -361,8 +351,4 @@ fn Tree.forget_removals(edit self, list: ListId, item: ItemId) {
   }
 }
 
-fn Tree.node(self, list: ListId) -> edit Node<T> {
-  @nodes.get(list.index) else panic("this ListId is from another tree")
-}
-
-fn Tree.layer(self, list: ListId) -> edit Layer<T> { @node(list).layer }
+fn Tree.layer(self, list: ListId) -> edit Layer<T> { @layers[@shape.index_of(list)] }
