@@ -51,7 +51,7 @@ pub type Tree<T: Owned> { shape: Shape, layers: List<Layer<T>>, items_made: Int 
 
 // Makes a tree whose base list has these values.
 pub fn Tree.new(take values: List<T>) -> Tree<T> {
-  var tree = Tree<T> { shape: Shape.new(), layers: [Layer.new(0)], items_made: 0 }
+  var tree = Tree<T> { shape: Shape.new(), layers: [Layer.new(0, proof_only([]))], items_made: 0 }
   for value in take values { tree.push(tree.base(), value) }
   tree
 }
@@ -60,7 +60,7 @@ pub fn Tree.base(self) -> ListId { ListId.at(0) }
 
 // Adds a list that has no overrides yet.
 pub fn Tree.derive(edit self, parent: ListId) -> ListId {
-  @layers.push(Layer.new(@size(parent)))
+  @layers.push(Layer.new(@size(parent), @layer(parent).order.items))
   @shape.add(parent)
 }
 

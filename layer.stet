@@ -13,8 +13,8 @@ pub type Effect = unchanged | edited(Edit) | orphaned(ItemId)
 
 pub type Layer<T: Owned> { pub readonly order: Order, pub readonly changes: Map<ItemId, Change<T>> }
 
-pub fn Layer.new(parent_size: Int) -> Layer<T> {
-  Layer { order: Order.new(parent_size), changes: Map() }
+pub fn Layer.new(parent_size: Int, take parent: ProofOnly<List<ItemId>>) -> Layer<T> {
+  Layer { order: Order.new(parent_size, parent), changes: Map() }
 }
 
 // Returns the value that this list gives an item, or none if it leaves that to its ancestors.
@@ -121,7 +121,8 @@ fn Layer.follow_insertion(edit self, parent_at: Int, item: ItemId) -> Effect {
     return :unchanged
   }
 
-  at = @order.placed.find(item) else return :edited(:inserted(@order.inherit(parent_at), item))
+  at = @order.placed.find(item)
+    else return :edited(:inserted(@order.inherit(parent_at, item), item))
   @order.skip(parent_at, item)
   @order.settle(at, item)
   if @take_value(item) is some(value) { @changes[item] = :replaced(value) }

@@ -14,11 +14,23 @@
 // The blanks of the two rows pair up, in order. A placed item is attached to the nearest blank
 // before it, or to the front if there's none, so an anchor is never stored and can't dangle.
 
-import ./item_id { ItemId }
-import ./sparse { Sparse }
+part proofs/order
 
-pub type Order { pub readonly skipped: Sparse, pub readonly placed: Sparse }
+import ./item_id { ItemId }
+import ./items { can_edit, has_no_repeats, inserted, removed, swapped }
+import ./sparse { Sparse, blank_exists }
+
+pub type Order {
+  pub readonly skipped: Sparse,
+  pub readonly placed: Sparse,
+
+  // The top and bottom rows above. Only claims can read them, and they take no memory.
+  pub readonly parent: ProofOnly<List<ItemId>>,
+  pub readonly items: ProofOnly<List<ItemId>>,
+}
   claim @skipped.blanks(@skipped.size) == @placed.blanks(@placed.size)
+  claim gives(@skipped, @placed, @parent, @items)
+  claim has_no_repeats(@parent), has_no_repeats(@items)
 
 // What is at a position: an item that the list placed there, or the one at a position of the
 // parent.
@@ -40,31 +52,70 @@ pub fn Swap.of_move(from: Int, to: Int) -> Swap {
   }
 }
 
-pub fn Order.new(parent_size: Int) -> Order {
-  Order { skipped: Sparse.blank(parent_size), placed: Sparse.blank(parent_size) }
+pub fn Order.new(parent_size: Int, take parent: ProofOnly<List<ItemId>>) -> Order {
+  proved require parent.size == parent_size and has_no_repeats(parent)
+
+  claim result.parent == parent and result.items == parent
+  claim every item: ItemId { not result.places(item) }
+
+  blank = Sparse.blank(parent_size)
+  Order { skipped: blank, placed: blank, parent, items: parent }
 }
 
-pub fn Order.size(self) -> Int { @placed.size }
+pub fn Order.size(self) -> Int {
+  claim result == @items.size
+
+  @placed.size
+}
 
 pub fn Order.source(self, at: Int) -> Source {
+  proved require 0 <= at < @items.size
+
+  claim match result {
+    :placed(item) => item == @items[at] and @placed.cell(at) == item
+    :inherited(parent_at) => 0 <= parent_at < @parent.size
+      and @parent[parent_at] == @items[at]
+      and pairs(@skipped, @placed, parent_at, at)
+  }
+
   if @placed.get(at) is some(item) { :placed(item) } else { :inherited(@position_in_parent(at)) }
 }
 
 // Returns the position here of the item at a position of the parent, or none if it's skipped.
 pub fn Order.inherited_position(self, parent_at: Int) -> Int? {
+  proved require 0 <= parent_at < @parent.size
+
+  claim if result is some(at) {
+    0 <= at < @items.size
+      and @items[at] == @parent[parent_at]
+      and pairs(@skipped, @placed, parent_at, at)
+  } else {
+    @skipped.cell(parent_at) == @parent[parent_at]
+  }
+
   if @skipped.get(parent_at) is none { @position_here(parent_at) } else { none }
 }
 
 // Returns the parent's position just after the item that a position here is attached to, or 0 if
 // it's attached to the front.
 pub fn Order.after_anchor(self, at: Int) -> Int {
+  proved require 0 <= at < @items.size
+
+  claim 0 <= result <= @parent.size and @skipped.blanks(result) == @placed.blanks(at)
+
   inherited = @placed.blanks_before(at)
   if inherited == 0 { 0 } else { @skipped.after_blanks(inherited - 1) + 1 }
 }
 
 // Inserts an item that the list doesn't have.
 pub fn Order.place(edit self, at: Int, item: ItemId) {
+  proved require can_edit(@items, :inserted(at, item))
+
+  claim @items == inserted(old @items, at, item) and @parent == old @parent
+  claim @places_the_same_but(old self, item)
+
   @placed.insert(at, item)
+  @items = proof_only(inserted(@items, at, item))
   @settle(at, item)
 }
 
@@ -72,6 +123,10 @@ pub fn Order.place(edit self, at: Int, item: ItemId) {
 // parent, so it's inherited instead. The list reads as it did.
 pub fn Order.settle(edit self, at: Int, item: ItemId) {
   proved require @placed.cell(at) == item
+
+  claim @items == old @items and @parent == old @parent
+  claim @places_the_same_but(old self, item)
+  claim if (old self).could_inherit(item) { not @places(item) }
 
   parent_at = @skipped.find(item) else return
   if @skipped.blanks_before(parent_at) == @placed.blanks_before(at) {
@@ -83,34 +138,85 @@ pub fn Order.settle(edit self, at: Int, item: ItemId) {
 // Takes out the item at a position. Whatever was attached to it is then attached to the nearest
 // earlier item, or to the front.
 pub fn Order.remove(edit self, at: Int, item: ItemId) {
+  proved require can_edit(@items, :removed(at, item))
+
+  claim @items == removed(old @items, at) and @parent == old @parent
+  claim @places_the_same_but(old self, item)
+
   if @source(at) is :inherited(parent_at) { @skipped.set(parent_at, item) }
   @placed.remove(at)
+  @items = proof_only(removed(@items, at))
 }
 
 // Inherits the item that the parent inserted, and returns its position here. It goes after whatever
 // is attached to the item before it.
-pub fn Order.inherit(edit self, parent_at: Int) -> Int {
+pub fn Order.inherit(edit self, parent_at: Int, item: ItemId) -> Int {
+  proved require can_edit(@parent, :inserted(parent_at, item)) and not @items.has(item)
+
+  claim @parent == inserted(old @parent, parent_at, item)
+  claim 0 <= result <= old @items.size and @items == inserted(old @items, result, item)
+  claim @places_the_same_but(old self, item) and not @places(item)
+  claim not (old self).is_attached(result)
+
   at = @position_here(parent_at)
   @skipped.insert(parent_at, none)
   @placed.insert(at, none)
+  @parent = proof_only(inserted(@parent, parent_at, item))
+  @items = proof_only(inserted(@items, at, item))
   at
 }
 
 // Skips the item that the parent inserted, so that this list reads as it did.
-pub fn Order.skip(edit self, parent_at: Int, item: ItemId) { @skipped.insert(parent_at, item) }
+pub fn Order.skip(edit self, parent_at: Int, item: ItemId) {
+  proved require can_edit(@parent, :inserted(parent_at, item))
+
+  claim @parent == inserted(old @parent, parent_at, item) and @items == old @items
+  claim identical(@placed, old @placed)
+  claim @skipped.cell(parent_at) == item
+    and @skipped.blanks(parent_at) == (old @skipped).blanks(parent_at)
+
+  @skipped.insert(parent_at, item)
+  @parent = proof_only(inserted(@parent, parent_at, item))
+}
 
 // Inherits a skipped item again, and returns its position here. Returns none if it wasn't skipped.
 pub fn Order.restore(edit self, item: ItemId) -> Int? {
+  proved require not @items.has(item)
+
+  claim @parent == old @parent and (result is not none) == @parent.has(item)
+  claim if result is some(at) {
+    0 <= at <= old @items.size and @items == inserted(old @items, at, item)
+  } else {
+    @items == old @items
+  }
+
+  claim @places_the_same_but(old self, item) and not @places(item)
+
+  proof inherited_items(self, item)
   parent_at = try @skipped.find(item)
   @skipped.remove(parent_at)
-  @inherit(parent_at)
+  @parent = proof_only(removed(@parent, parent_at))
+  @inherit(parent_at, item)
 }
 
 // Takes over the item that the parent removed, so that this list reads as it did. Returns the
 // item's position here, or none if this list doesn't have it.
 pub fn Order.take_over(edit self, parent_at: Int, item: ItemId) -> Int? {
+  proved require can_edit(@parent, :removed(parent_at, item))
+
+  claim @parent == removed(old @parent, parent_at) and @items == old @items
+  claim if result is some(at) {
+    0 <= at < @items.size and @items[at] == item
+  } else {
+    not @items.has(item)
+  }
+
+  claim @places_the_same_but(old self, item)
+
+  proof inherited_items(self, item)
   inherited = @inherited_position(parent_at)
   @skipped.remove(parent_at)
+  @parent = proof_only(removed(@parent, parent_at))
   at = inherited else return @placed.find(item)
   @placed.set(at, item)
   at
@@ -119,12 +225,25 @@ pub fn Order.take_over(edit self, parent_at: Int, item: ItemId) -> Int? {
 // Follows a swap in the parent, and returns the swap that it makes here. Each inherited item brings
 // whatever is attached to it.
 pub fn Order.follow_swap(edit self, swap: Swap) -> Swap {
+  proved require can_edit(@parent, :swapped(swap))
+
+  claim @parent == swapped(old @parent, swap)
+  claim can_edit(old @items, :swapped(result)) and @items == swapped(old @items, result)
+  claim every item: ItemId { @places(item) == (old self).places(item) }
+  claim not (old self).is_attached(result.start)
+  claim not (old self).is_attached(result.middle)
+  claim not (old self).is_attached(result.end)
+  claim if (old self).ignores(:swapped(swap)) { @items == old @items }
+
   start = @position_here(swap.start)
   middle = @position_here(swap.middle)
   end = @position_here(swap.end)
   @skipped.swap(swap.start, swap.middle, swap.end)
   @placed.swap(start, middle, end)
-  Swap { start, middle, end }
+  here = Swap { start, middle, end }
+  @parent = proof_only(swapped(@parent, swap))
+  @items = proof_only(swapped(@items, here))
+  here
 }
 
 // Returns the parent's position for the first inherited item at or after a position of this list.
@@ -138,27 +257,67 @@ fn Order.position_here(self, parent_at: Int) -> Int {
   @placed.after_blanks(@skipped.blanks_before(parent_at))
 }
 
-// Whether this order gives `list` when the parent's items are `parent`. The claims in proved.stet
-// are written in terms of it.
+// Claims are written in terms of these definitions, which are never compiled.
+
+// Whether the list has an item in a place of its own, and not where the parent puts it.
+pub spec fn Order.places(self, item: ItemId) -> Bool { @placed.has(item) }
+
+pub spec fn Order.places_the_same_but(self, before: Order, item: ItemId) -> Bool {
+  every other: ItemId { other == item or @places(other) == before.places(other) }
+}
+
+// Whether the item at a position is attached to the one before it, or to the front.
+pub spec fn Order.is_attached(self, at: Int) -> Bool { @placed.cell(at) is not none }
+
+// Whether a placed item is somewhere that it could be without a move.
+pub spec fn Order.could_inherit(self, item: ItemId) -> Bool {
+  any at in 0..@items.size {
+    any parent_at in 0..@parent.size {
+      @placed.cell(at) == item
+        and @skipped.cell(parent_at) == item
+        and @placed.blanks(at) == @skipped.blanks(parent_at)
+    }
+  }
+}
+
+// Whether an edit of the parent is one that the list has made already.
+pub spec fn Order.ignores(self, parent_edit: Edit) -> Bool {
+  match parent_edit {
+    :inserted(_, item) => @items.has(item)
+    :removed(_, item) => not @items.has(item)
+    :swapped(swap) => @skipped.blanks(swap.middle) == @skipped.blanks(swap.start)
+      or @skipped.blanks(swap.middle) == @skipped.blanks(swap.end)
+  }
+}
+
 pub spec fn Order.gives(self, parent: [ItemId], list: [ItemId]) -> Bool {
-  parent.size == @skipped.size
-    and list.size == @placed.size
+  @parent == parent and @items == list
+}
+
+pub spec fn Order.pairs(self, at: Int, parent_at: Int) -> Bool {
+  pairs(@skipped, @placed, parent_at, at)
+}
+
+// Whether the two rows turn the parent's items into the list's.
+spec fn gives(skipped: Sparse, placed: Sparse, parent: [ItemId], items: [ItemId]) -> Bool {
+  parent.size == skipped.size
+    and items.size == placed.size
     and (every p in 0..parent.size {
-      if @skipped.cell(p) is some(item) { parent[p] == item }
+      if skipped.cell(p) is some(item) { parent[p] == item }
     })
-    and (every i in 0..list.size {
-      if @placed.cell(i) is some(item) { list[i] == item }
+    and (every i in 0..items.size {
+      if placed.cell(i) is some(item) { items[i] == item }
     })
-    and every i in 0..list.size {
+    and every i in 0..items.size {
       every p in 0..parent.size {
-        if @pairs(i, p) { list[i] == parent[p] }
+        if pairs(skipped, placed, p, i) { items[i] == parent[p] }
       }
     }
 }
 
-// Whether a position of this list inherits the item at a position of the parent.
-pub spec fn Order.pairs(self, at: Int, parent_at: Int) -> Bool {
-  @placed.cell(at) is none
-    and @skipped.cell(parent_at) is none
-    and @placed.blanks(at) == @skipped.blanks(parent_at)
+// Whether a position of the list inherits the item at a position of the parent.
+spec fn pairs(skipped: Sparse, placed: Sparse, parent_at: Int, at: Int) -> Bool {
+  placed.cell(at) is none
+    and skipped.cell(parent_at) is none
+    and placed.blanks(at) == skipped.blanks(parent_at)
 }

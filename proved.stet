@@ -24,7 +24,7 @@ pub fn read_item(order: Order, parent: [ItemId], list: [ItemId], at: Int) -> Ite
 pub fn derive(parent: [ItemId]) -> Layer<Int> {
   claim result.order.gives(parent, parent) and result.changes.is_empty()
 
-  Layer.new(parent.size)
+  Layer.new(parent.size, proof_only(parent))
 }
 
 // A list that has added, removed and moved nothing has its parent's items, in its parent's order.

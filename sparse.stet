@@ -174,6 +174,10 @@ pub spec fn Sparse.cell(self, at: Int) -> ItemId? {
   cell_of(@marks, at)
 }
 
+pub spec fn Sparse.has(self, item: ItemId) -> Bool {
+  any at in 0..@size { @cell(at) == item }
+}
+
 // How many blank cells come before a position.
 pub spec fn Sparse.blanks(self, at: Int) -> Int {
   opaque

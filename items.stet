@@ -1,0 +1,78 @@
+// What an edit does to a list whose items are written out in full. These definitions are only for
+// claims, and are never compiled.
+
+import ./item_id { ItemId }
+import ./order { Edit, Swap }
+import ./sparse { before_swap }
+
+pub spec fn edited(items: [ItemId], change: Edit) -> [ItemId] {
+  match change {
+    :inserted(at, item) => inserted(items, at, item)
+    :removed(at, _) => removed(items, at)
+    :swapped(swap) => swapped(items, swap)
+  }
+}
+
+// Whether an edit could be made in a list.
+pub spec fn can_edit(items: [ItemId], change: Edit) -> Bool {
+  match change {
+    :inserted(at, item) => 0 <= at <= items.size and not items.has(item)
+    :removed(at, item) => 0 <= at < items.size and items[at] == item
+    :swapped(swap) => 0 <= swap.start <= swap.middle <= swap.end <= items.size
+  }
+}
+
+pub spec fn has_no_repeats(items: [ItemId]) -> Bool {
+  every j in 0..items.size {
+    every i in 0..j { items[i] != items[j] }
+  }
+}
+
+pub spec fn inserted(items: [ItemId], at: Int, item: ItemId) -> [ItemId] {
+  opaque
+
+  claim if 0 <= at <= items.size {
+    result.size == items.size + 1
+      and result[at] == item
+      and (every i in 0..result.size {
+        i == at or result[i] == items[if i < at { i } else { i - 1 }]
+      })
+      and every other: ItemId { result.has(other) == (other == item or items.has(other)) }
+  }
+
+  if 0 <= at <= items.size { items[..at] + [item] + items[at..] } else { [] }
+}
+
+pub spec fn removed(items: [ItemId], at: Int) -> [ItemId] {
+  opaque
+
+  claim if 0 <= at < items.size {
+    result.size == items.size - 1
+      and (every i in 0..result.size {
+        result[i] == items[if i < at { i } else { i + 1 }]
+      })
+      and every other: ItemId { other == items[at] or result.has(other) == items.has(other) }
+  }
+
+  if 0 <= at < items.size { items[..at] + items[at + 1..] } else { [] }
+}
+
+pub spec fn moved(items: [ItemId], from: Int, to: Int) -> [ItemId] {
+  if 0 <= from < items.size { inserted(removed(items, from), to, items[from]) } else { [] }
+}
+
+pub spec fn swapped(items: [ItemId], swap: Swap) -> [ItemId] {
+  opaque
+
+  claim if 0 <= swap.start <= swap.middle <= swap.end <= items.size {
+    result.size == items.size
+      and (every i in 0..result.size {
+        result[i] == items[before_swap(i, swap.start, swap.middle, swap.end)]
+      })
+      and every item: ItemId { result.has(item) == items.has(item) }
+  }
+
+  Swap { start, middle, end } = swap
+  if not 0 <= start <= middle <= end <= items.size { return [] }
+  items[..start] + items[middle..end] + items[start..middle] + items[end..]
+}

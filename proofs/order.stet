@@ -1,0 +1,19 @@
+// Lemmas about a list's order.
+
+part of order
+
+// The items that the list doesn't place are just those of the parent's that it doesn't skip.
+pub proof fn inherited_items(order: Order, item: ItemId) {
+  claim if order.places(item) { order.items.has(item) }
+  claim if order.skipped.has(item) { order.parent.has(item) }
+  claim (order.items.has(item) and not order.places(item))
+    == (order.parent.has(item) and not order.skipped.has(item))
+
+  if order.items.find(item) is some(at) {
+    blank_exists(order.skipped, order.placed.blanks(at), order.skipped.size)
+  }
+
+  if order.parent.find(item) is some(parent_at) {
+    blank_exists(order.placed, order.skipped.blanks(parent_at), order.placed.size)
+  }
+}
