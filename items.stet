@@ -22,6 +22,21 @@ pub spec fn can_edit(items: [ItemId], change: Edit) -> Bool {
   }
 }
 
+// The item that an edit inserts or removes.
+pub spec fn subject(change: Edit) -> ItemId? {
+  match change {
+    :inserted(_, item) | :removed(_, item) => item
+    :swapped(_) => none
+  }
+}
+
+// Whether two lists are the same, in the same order, apart from one item.
+pub spec fn same_but(before: [ItemId], after: [ItemId], item: ItemId) -> Bool {
+  opaque
+
+  before.filter(other => other != item) == after.filter(other => other != item)
+}
+
 pub spec fn has_no_repeats(items: [ItemId]) -> Bool {
   every j in 0..items.size {
     every i in 0..j { items[i] != items[j] }
@@ -75,4 +90,23 @@ pub spec fn swapped(items: [ItemId], swap: Swap) -> [ItemId] {
   Swap { start, middle, end } = swap
   if not 0 <= start <= middle <= end <= items.size { return [] }
   items[..start] + items[middle..end] + items[start..middle] + items[end..]
+}
+
+pub proof fn others_keep_their_order(items: [ItemId], change: Edit) {
+  require can_edit(items, change)
+
+  claim if subject(change) is some(item) { same_but(items, edited(items, change), item) }
+}
+
+pub proof fn move_keeps_others(items: [ItemId], from: Int, to: Int) {
+  require 0 <= from < items.size, 0 <= to < items.size
+
+  claim same_but(items, moved(items, from, to), items[from])
+
+  item = items[from]
+  rest = removed(items, from)
+  unfold removed(items, from)
+  unfold inserted(rest, to, item)
+  prove same_but(items, rest, item)
+  prove same_but(rest, inserted(rest, to, item), item)
 }

@@ -17,8 +17,8 @@
 part proofs/order
 
 import ./item_id { ItemId }
-import ./items { can_edit, has_no_repeats, inserted, removed, swapped }
-import ./sparse { Sparse, blank_exists }
+import ./items { can_edit, edited, has_no_repeats, inserted, removed, swapped }
+import ./sparse { Sparse, blank_exists, has_first_mark }
 
 pub type Order {
   pub readonly skipped: Sparse,
@@ -230,9 +230,7 @@ pub fn Order.follow_swap(edit self, swap: Swap) -> Swap {
   claim @parent == swapped(old @parent, swap)
   claim can_edit(old @items, :swapped(result)) and @items == swapped(old @items, result)
   claim every item: ItemId { @places(item) == (old self).places(item) }
-  claim not (old self).is_attached(result.start)
-  claim not (old self).is_attached(result.middle)
-  claim not (old self).is_attached(result.end)
+  claim not (old self).is_split_by(:swapped(result))
   claim if (old self).ignores(:swapped(swap)) { @items == old @items }
 
   start = @position_here(swap.start)
@@ -269,6 +267,35 @@ pub spec fn Order.places_the_same_but(self, before: Order, item: ItemId) -> Bool
 // Whether the item at a position is attached to the one before it, or to the front.
 pub spec fn Order.is_attached(self, at: Int) -> Bool { @placed.cell(at) is not none }
 
+// Whether each attached item that's in `later` comes just after the same item there as it does
+// here, unless that one has gone. One that's at the front here is at the front there.
+pub spec fn Order.stays_attached_in(self, later: [ItemId]) -> Bool {
+  opaque
+
+  every was_at in 0..@items.size {
+    every at in 0..later.size {
+      if @is_attached(was_at) and later[at] == @items[was_at] {
+        item_before(later, at) == item_before(@items, was_at)
+          or (item_before(@items, was_at) is some(anchor) and not later.has(anchor))
+      }
+    }
+  }
+}
+
+spec fn item_before(items: [ItemId], at: Int) -> ItemId? {
+  if 0 < at <= items.size { items[at - 1] } else { none }
+}
+
+// Whether an edit of this list would come between an attached item and the one before it.
+pub spec fn Order.is_split_by(self, change: Edit) -> Bool {
+  match change {
+    :inserted(at, _) => @is_attached(at)
+    :removed(_, _) => false
+    :swapped(swap) =>
+      @is_attached(swap.start) or @is_attached(swap.middle) or @is_attached(swap.end)
+  }
+}
+
 // Whether a placed item is somewhere that it could be without a move.
 pub spec fn Order.could_inherit(self, item: ItemId) -> Bool {
   any at in 0..@items.size {
@@ -288,14 +315,6 @@ pub spec fn Order.ignores(self, parent_edit: Edit) -> Bool {
     :swapped(swap) => @skipped.blanks(swap.middle) == @skipped.blanks(swap.start)
       or @skipped.blanks(swap.middle) == @skipped.blanks(swap.end)
   }
-}
-
-pub spec fn Order.gives(self, parent: [ItemId], list: [ItemId]) -> Bool {
-  @parent == parent and @items == list
-}
-
-pub spec fn Order.pairs(self, at: Int, parent_at: Int) -> Bool {
-  pairs(@skipped, @placed, parent_at, at)
 }
 
 // Whether the two rows turn the parent's items into the list's.

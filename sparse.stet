@@ -36,6 +36,14 @@ pub fn Sparse.find(self, item: ItemId) -> Int? {
   @marks.first_where(mark => mark.item == item)?.at
 }
 
+// Returns the items that cells are marked with.
+pub fn Sparse.items(self) -> List<ItemId> {
+  claim every item: ItemId { result.has(item) == @has(item) }
+
+  prove every mark in @marks { @cell(mark.at) == mark.item }
+  @marks.map(mark => mark.item)
+}
+
 pub fn Sparse.blanks_before(self, at: Int) -> Int {
   claim result == @blanks(at)
 

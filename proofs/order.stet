@@ -17,3 +17,22 @@ pub proof fn inherited_items(order: Order, item: ItemId) {
     blank_exists(order.placed, order.skipped.blanks(parent_at), order.placed.size)
   }
 }
+
+pub proof fn attached_if_unchanged(order: Order) { claim order.stays_attached_in(order.items) }
+
+pub proof fn attached_if_not_split(order: Order, change: Edit) {
+  claim if can_edit(order.items, change) and not order.is_split_by(change) {
+    order.stays_attached_in(edited(order.items, change))
+  } by {
+    cases change
+  }
+}
+
+pub proof fn same_if_nothing_is_marked(order: Order) {
+  require every item: ItemId { not order.places(item) and not order.skipped.has(item) }
+
+  claim order.items == order.parent
+
+  has_first_mark(order.placed)
+  has_first_mark(order.skipped)
+}

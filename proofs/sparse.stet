@@ -38,6 +38,12 @@ pub proof fn blank_exists(cells: Sparse, count: Int, end: Int) {
   if end > 0 { blank_exists(cells, count, end - 1) }
 }
 
+pub proof fn has_first_mark(cells: Sparse) {
+  claim if cells.marks.first() is some(mark) { cells.has(mark.item) }
+
+  if cells.marks.first() is some(mark) { prove cells.cell(mark.at) == mark.item }
+}
+
 proof fn rank_is(marks: [Mark], at: Int, index: Int) {
   require is_in_order(marks), 0 <= index <= marks.size
   require index == 0 or marks[index - 1].at < at
