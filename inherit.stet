@@ -4,9 +4,14 @@
 
 pub module
 
+part flow, rules, proofs/inherit
+
 import ./item_id
-import ./layer { Change, Layer }
-import ./order { Edit }
+import ./items { can_edit, edited, inserted, is_like, moved, removed, same_but, subject }
+import ./layer {
+  Change, Layer, no_changes_equals_parent, same_changes_but, unchanged_keeps_own_work,
+}
+import ./order { Edit, inherited_items }
 import ./shape { Shape }
 
 // Names one item. It's the same in every list that has the item, and is never reused.
@@ -48,6 +53,10 @@ Refusal is Shown {
 
 // A base list, and all the lists that are derived from it or from each other.
 pub type Tree<T: Owned> { shape: Shape, layers: List<Layer<T>>, items_made: Int }
+  // Every list's overrides are differences from what its parent has now.
+  claim is_in_step(@shape, @layers)
+  // The ids that are still to be given out are in no list.
+  claim every item: ItemId { Int(item) < @items_made or is_unused(@layers, item) }
 
 // Makes a tree whose base list has these values.
 pub fn Tree.new(take values: List<T>) -> Tree<T> {
@@ -72,7 +81,11 @@ pub fn Tree.children(self, list: ListId) -> [ListId] { @shape.children(list) }
 
 // Reading
 
-pub fn Tree.size(self, list: ListId) -> Int { @layer(list).order.size() }
+pub fn Tree.size(self, list: ListId) -> Int {
+  claim @has_list(list) and result == @items(list).size
+
+  @layer(list).order.size()
+}
 
 // Returns the value at a position, or none if the list has no such position.
 pub fn Tree.get(self, list: ListId, at: Int) -> read T? { @value_of(list, try @item_at(list, at)) }
@@ -84,9 +97,14 @@ pub fn Tree.values<T: Owned + Copy>(self, list: ListId) -> List<T> {
 
 // Returns the id of the item at a position, or none if the list has no such position.
 pub fn Tree.item_at(self, list: ListId, at: Int) -> ItemId? {
+  claim result == @items(list).get(at)
+
   if not 0 <= at < @size(list) { return none }
   var current = list, position = at
   loop {
+    invariant @has_list(current) and 0 <= position < @items(current).size
+    invariant @items(current)[position] == @items(list)[at]
+
     match @layer(current).order.source(position) {
       :placed(item) => return item
       :inherited(parent_at) => position = parent_at
@@ -99,8 +117,13 @@ pub fn Tree.item_at(self, list: ListId, at: Int) -> ItemId? {
 // Returns the value that an item has in a list, or would have if it hadn't been removed. Returns
 // none if neither the list nor an ancestor has the item.
 pub fn Tree.value_of(self, list: ListId, item: ItemId) -> read T? {
+  claim @has_list(list) and identical(result, @value(list, item))
+
   var current = list
   loop {
+    invariant identical(@value(current, item), @value(list, item))
+    invariant current == list or @has_list(list)
+
     if @layer(current).value(item) is some(value) { return value }
     current = try @parent(current)
   }
@@ -108,12 +131,23 @@ pub fn Tree.value_of(self, list: ListId, item: ItemId) -> read T? {
 
 // Returns the position of an item, or none if the list doesn't have it.
 pub fn Tree.position_of(self, list: ListId, item: ItemId) -> Int? {
+  claim if result is some(at) { @items(list).get(at) == item } else { not @items(list).has(item) }
+
   // This goes up to the list that placed the item, and then carries its position back down.
   var current = list, below = List<ListId>()
   loop {
+    invariant @is_way_up(list, below, current, item)
+
+    proof inherited_items(@layer(current).order, item)
+    proof passed_over(self, list, below, current, item, below.size)
     if @layer(current).order.placed.find(item) is some(at) {
       var position = at
-      for next in reverse below {
+      for step, next in reverse below {
+        invariant @items(if step == below.size { current } else { below[step] }).get(position)
+          == item
+
+        proof inherited_items(@layer(next).order, item)
+        proof passed_over(self, list, below, current, item, step)
         position = try @layer(next).order.inherited_position(position)
       }
 
@@ -165,6 +199,8 @@ pub fn Tree.orphans(self) -> List<Override> {
 
 // Says whether an override exists now. One that was looked up before an edit may not.
 pub fn Tree.has_override(self, override: Override) -> Bool {
+  claim @has_list(override.list) and result == @holds(override)
+
   Override { list, item, kind } = override
   if @parent(list) is none { return false }
   if kind == :move { @layer(list).has_moved(item) } else { @change_kind(list, item) == kind }
@@ -179,11 +215,14 @@ pub fn Tree.revert(edit self, override: Override) -> List<Override> fails Refusa
     :addition | :orphan => {
       return @take_out(list, @layer(list).position_of_placed(item), item, is_override: false)
     }
-    :removal => if @layer(list).revert_removal(item) is some(insertion) {
-      @pass_down(list, insertion)
+    :removal => if @layers[list.index].revert_removal(item) is some(insertion) {
+      pass_down(@shape, edit @layers, list, insertion)
     }
-    :replacement => @layer(list).revert_replacement(item)
-    :move => @pass_down(list, @layer(list).revert_move(item))
+    :replacement => @layers[list.index].revert_replacement(item)
+    :move => {
+      swap = @layers[list.index].revert_move(item)
+      pass_down(@shape, edit @layers, list, swap)
+    }
   }
 
   []
@@ -210,39 +249,56 @@ pub fn Tree.promote(edit self, override: Override) -> List<Override> fails Refus
 pub fn Tree.keep(edit self, orphan: Override) fails Refusal {
   if not @has_override(orphan) { fail :no_such_override }
   if orphan.kind != :orphan { fail :not_an_orphan }
-  @layer(orphan.list).keep(orphan.item)
+  @layers[orphan.list.index].keep(orphan.item)
 }
 
 fn Tree.promote_addition(edit self, list: ListId, parent: ListId, item: ItemId) {
+  proved require @shape.parent_of(list) == parent
+  proved require @holds(Override { list, item, kind: :addition })
+    or @holds(Override { list, item, kind: :orphan })
+
   at = @layer(list).order.after_anchor(@layer(list).position_of_placed(item))
-  value = @layer(list).take_value(item) else panic("an addition has a value")
-  @pass_down(parent, @layer(parent).insert(at, item, value))
+  value = @layers[list.index].take_value(item) else panic("an addition has a value")
+  insertion = @layers[parent.index].insert(at, item, value)
+  pass_down(@shape, edit @layers, parent, insertion)
 }
 
 fn Tree.promote_removal(edit self, list: ListId, parent: ListId, item: ItemId) -> List<Override> {
+  proved require @shape.parent_of(list) == parent
+  proved require @holds(Override { list, item, kind: :removal })
+
   var orphans = List<Override>()
+  proof inherited_items(@layer(list).order, item)
   if @layer(list).order.skipped.find(item) is some(at) {
+    proof has_a_value(@shape, @layers, parent, item)
     orphans = @take_out(parent, at, item, is_override: @is_above(parent, item))
   } else {
-    @layer(parent).remember_removal(item)
+    @layers[parent.index].remember_removal(item)
   }
 
-  @layer(list).forget_removal(item)
+  @layers[list.index].forget_removal(item)
   orphans
 }
 
 fn Tree.promote_replacement(edit self, list: ListId, parent: ListId, item: ItemId) {
-  value = @layer(list).take_value(item) else panic("a replacement has a value")
-  @layer(parent).replace(item, value)
+  proved require @shape.parent_of(list) == parent
+  proved require @holds(Override { list, item, kind: :replacement })
+
+  value = @layers[list.index].take_value(item) else panic("a replacement has a value")
+  @layers[parent.index].replace(item, value)
 }
 
 fn Tree.promote_move(edit self, list: ListId, parent: ListId, item: ItemId) {
+  proved require @shape.parent_of(list) == parent
+  proved require @holds(Override { list, item, kind: :move })
+
   order = @layer(list).order
   from = order.skipped.find(item) else panic("the parent has every moved item")
   gap = order.after_anchor(@layer(list).position_of_placed(item))
   to = if from < gap { gap - 1 } else { gap }
-  @pass_down(parent, @layer(parent).move(from, to, item))
-  @layer(list).settle(item)
+  swap = @layers[parent.index].move(from, to, item)
+  pass_down(@shape, edit @layers, parent, swap)
+  @layers[list.index].settle(item)
 }
 
 // Returns the kind of a list's override of an item, apart from a move.
@@ -279,6 +335,7 @@ pub fn Tree.push(edit self, list: ListId, take value: T) -> ignorable ItemId {
 // keeps its replacement, and those new orphans are returned.
 pub fn Tree.remove(edit self, list: ListId, at: Int) -> List<Override> fails Refusal {
   item = @item_at(list, at) else fail :no_such_position(at)
+  proof has_a_value(@shape, @layers, list, item)
   @take_out(list, at, item, is_override: @is_above(list, item))
 }
 
@@ -286,7 +343,8 @@ pub fn Tree.remove(edit self, list: ListId, at: Int) -> List<Override> fails Ref
 // it themselves. It's still the same item, so what's attached to it stays attached.
 pub fn Tree.replace(edit self, list: ListId, at: Int, take value: T) fails Refusal {
   item = @item_at(list, at) else fail :no_such_position(at)
-  @layer(list).replace(item, value)
+  proof is_older(self, list, item)
+  @layers[list.index].replace(item, value)
 }
 
 // Moves one item, so that it ends up at position `to`. In the lists below, the additions that are
@@ -294,13 +352,21 @@ pub fn Tree.replace(edit self, list: ListId, at: Int, take value: T) fails Refus
 pub fn Tree.move(edit self, list: ListId, from: Int, to: Int) fails Refusal {
   item = @item_at(list, from) else fail :no_such_position(from)
   if not 0 <= to < @size(list) { fail :no_such_position(to) }
-  @pass_down(list, @layer(list).move(from, to, item))
+  swap = @layers[list.index].move(from, to, item)
+  pass_down(@shape, edit @layers, list, swap)
 }
 
 fn Tree.add(edit self, list: ListId, at: Int, take value: T) -> ItemId {
+  proved require @has_list(list) and 0 <= at <= @items(list).size
+
+  claim @has_inserted(old self, list, at, result) and identical(@value(list, result), some(value))
+
   item = ItemId(@items_made)
+  proof is_older(self, list, item)
   @items_made += 1
-  @pass_down(list, @layer(list).insert(at, item, value))
+  insertion = @layers[list.index].insert(at, item, value)
+  pass_down(@shape, edit @layers, list, insertion)
+  proof values_stay(@shape, old @layers, @layers, item)
   item
 }
 
@@ -311,44 +377,34 @@ fn Tree.take_out(
   item: ItemId,
   is_override: Bool,
 ) -> List<Override> {
-  orphans = @pass_down(list, @layer(list).remove(at, item, is_override))
-  if not @is_above(list, item) { @forget_removals(list, item) }
+  proved require @has_list(list) and can_edit(@items(list), :removed(at, item))
+  proved require is_override or not @layers[list.index].order.parent.has(item)
+
+  claim @items(list) == removed((old self).items(list), at)
+  claim @is_edit_of(old self, list, item, item) and reports(old @layers, @layers, result)
+  claim @layers[list.index].value(item) is none
+    and @layers[list.index].has_removed(item) == is_override
+  claim every child: ListId {
+    if @shape.parent_of(child) == list and not (old self).items(child).has(item) {
+      @items(child) == (old self).items(child)
+    }
+  }
+
+  proof is_older(self, list, item)
+  removal = @layers[list.index].remove(at, item, is_override)
+  orphans = pass_down(@shape, edit @layers, list, removal)
+  spec passed = @layers
+  if not @is_above(list, item) { forget_removals(@shape, edit @layers, list, item) }
+  proof same_values(@shape, passed, @layers, item)
+  proof values_stay(@shape, old @layers, @layers, item)
   orphans
 }
 
 // Whether any ancestor of the list has the item.
 fn Tree.is_above(self, list: ListId, item: ItemId) -> Bool {
+  claim result == is_above(@shape, @layers, list, item)
+
   @parent(list) is some(parent) and @value_of(parent, item) is not none
 }
 
-// Has every list below this one follow an edit of it, and returns the orphans that this makes. Only
-// a removal makes any. It keeps its own stack, so that a tree can be of any depth.
-fn Tree.pass_down(edit self, list: ListId, first_edit: Edit) -> ignorable List<Override> {
-  var pending: List<(ListId, Edit)> = [(list, first_edit)], orphans = List<Override>()
-  while pending.pop() is some((parent, parent_edit)) {
-    for child in copy @children(parent) {
-      match @layer(child).follow(parent_edit) {
-        :unchanged => {}
-        :edited(child_edit) => pending.push((child, child_edit))
-        :orphaned(item) => orphans.push(Override { list: child, item, kind: :orphan })
-      }
-    }
-  }
-
-  orphans.sort_by(orphan => orphan.list.index)
-  orphans
-}
-
-// Once an item is gone from a list and all of its ancestors, the lists below have no more need to
-// remember that they removed it.
-fn Tree.forget_removals(edit self, list: ListId, item: ItemId) {
-  var pending = copy @children(list)
-  while pending.pop() is some(next) {
-    // An orphan keeps the item alive for the lists below it.
-    if @layer(next).value(item) is not none { continue }
-    @layer(next).forget_removal(item)
-    pending.extend(@children(next))
-  }
-}
-
-fn Tree.layer(self, list: ListId) -> edit Layer<T> { @layers[@shape.index_of(list)] }
+fn Tree.layer(self, list: ListId) -> read Layer<T> { @layers[@shape.index_of(list)] }

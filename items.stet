@@ -30,6 +30,11 @@ pub spec fn subject(change: Edit) -> ItemId? {
   }
 }
 
+// Whether two edits do the same to the same item, wherever that is.
+pub spec fn is_like(a: Edit, b: Edit) -> Bool {
+  subject(a) == subject(b) and (a is :removed(_, _)) == (b is :removed(_, _))
+}
+
 // Whether two lists are the same, in the same order, apart from one item.
 pub spec fn same_but(before: [ItemId], after: [ItemId], item: ItemId) -> Bool {
   opaque

@@ -5,8 +5,8 @@ part proofs/layer
 
 import ./item_id { ItemId }
 import ./items {
-  can_edit, edited, has_no_repeats, inserted, moved, move_keeps_others, others_keep_their_order,
-  removed, same_but, subject, swapped,
+  can_edit, edited, has_no_repeats, inserted, is_like, moved, move_keeps_others,
+  others_keep_their_order, removed, same_but, subject, swapped,
 }
 import ./order {
   Edit, Order, Swap, attached_if_not_split, attached_if_unchanged, inherited_items,
@@ -203,7 +203,8 @@ pub fn Layer.follow(edit self, parent_edit: Edit) -> Effect {
   proved require @can_follow(parent_edit)
 
   claim @has_followed(old self, parent_edit) and @is_told_by(old self, result)
-  claim if result is :edited(change) { subject(change) == subject(parent_edit) }
+  claim if result is :edited(change) { is_like(change, parent_edit) }
+  claim if result is :orphaned(_) { parent_edit is :removed(_, _) }
 
   match parent_edit {
     :inserted(parent_at, item) => @follow_insertion(parent_at, item)
@@ -222,7 +223,7 @@ fn Layer.follow_insertion(edit self, parent_at: Int, item: ItemId) -> Effect {
   proved require @can_follow(:inserted(parent_at, item))
 
   claim @has_followed(old self, :inserted(parent_at, item)) and @is_told_by(old self, result)
-  claim if result is :edited(change) { change is :inserted(_, same) and same == item }
+  claim result is :unchanged or (result is :edited(:inserted(_, same)) and same == item)
 
   proof inherited_items(@order, item)
   proof attached_if_unchanged(@order)
@@ -360,8 +361,6 @@ pub spec fn Layer.is_told_by(self, before: Layer<T>, effect: Effect) -> Bool {
 // What holds of a list whatever its ancestors do. If they only inserted or removed an item, which
 // is `touched`, the list's other items also keep their order.
 pub spec fn Layer.keeps_own_work(self, before: Layer<T>, touched: ItemId?) -> Bool {
-  opaque
-
   (every item: ItemId { @keeps_value(before, item) and @keeps_place(before, item) })
     and before.order.stays_attached_in(@order.items)
     and if touched is some(item) { same_but(before.order.items, @order.items, item) } else { true }

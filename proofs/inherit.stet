@@ -1,0 +1,109 @@
+// Lemmas about whole trees.
+
+part of inherit
+
+proof fn has_a_value<T: Owned>(shape: Shape, layers: [Layer<T>], list: ListId, item: ItemId) {
+  require is_in_step(shape, layers), shape.has(list)
+  decreases list.index
+
+  claim if items_of(layers, list).has(item) { value_in(shape, layers, list, item) is not none }
+  claim if layers[list.index].order.parent.has(item) { is_above(shape, layers, list, item) }
+
+  prove layers[list.index].accounts_for(item)
+
+  if shape.parent_of(list) is some(parent) { has_a_value(shape, layers, parent, item) }
+}
+
+proof fn has_no_value<T: Owned>(shape: Shape, layers: [Layer<T>], list: ListId, item: ItemId) {
+  require is_unused(layers, item)
+  decreases list.index
+
+  claim value_in(shape, layers, list, item) is none
+
+  if shape.parent_of(list) is some(parent) { has_no_value(shape, layers, parent, item) }
+}
+
+proof fn is_older<T: Owned>(tree: Tree<T>, list: ListId, item: ItemId) {
+  require tree.has_list(list)
+
+  claim if tree.items(list).has(item) { Int(item) < tree.items_made }
+
+  has_a_value(tree.shape, tree.layers, list, item)
+  if Int(item) >= tree.items_made { has_no_value(tree.shape, tree.layers, list, item) }
+}
+
+// Whether `below` has each list from `list` up to just below `top`, and none of them placed the
+// item.
+spec fn Tree.is_way_up(self, list: ListId, below: [ListId], top: ListId, item: ItemId) -> Bool {
+  (below.first() else top) == list and every i in 0..below.size {
+    @shape.parent_of(below[i]) == (below.get(i + 1) else top)
+      and not @layers[below[i].index].order.places(item)
+  }
+}
+
+// If a list on the way up lacks an item, then so does the list at the bottom.
+proof fn passed_over<T: Owned>(
+  tree: Tree<T>,
+  list: ListId,
+  below: [ListId],
+  top: ListId,
+  item: ItemId,
+  step: Int,
+) {
+  require tree.is_way_up(list, below, top, item), 0 <= step <= below.size
+  decreases step
+
+  claim if tree.items(list).has(item) { tree.items(below.get(step) else top).has(item) }
+
+  if step > 0 {
+    passed_over(tree, list, below, top, item, step - 1)
+    inherited_items(tree.layers[below[step - 1].index].order, item)
+  }
+}
+
+// Whether each list gives an item the value that it did, or none if it gave it none.
+spec fn has_same_own_values<T: Owned>(before: [Layer<T>], after: [Layer<T>], item: ItemId) -> Bool {
+  before.size == after.size and every list: ListId {
+    if list.index < after.size {
+      identical(after[list.index].value(item), before[list.index].value(item))
+    }
+  }
+}
+
+proof fn same_value<T: Owned>(
+  shape: Shape,
+  before: [Layer<T>],
+  after: [Layer<T>],
+  list: ListId,
+  item: ItemId,
+) {
+  require has_same_own_values(before, after, item)
+  decreases list.index
+
+  claim identical(value_in(shape, after, list, item), value_in(shape, before, list, item))
+
+  if shape.parent_of(list) is some(parent) { same_value(shape, before, after, parent, item) }
+}
+
+proof fn same_values<T: Owned>(shape: Shape, before: [Layer<T>], after: [Layer<T>], item: ItemId) {
+  require has_same_own_values(before, after, item)
+
+  claim every list: ListId {
+    identical(value_in(shape, after, list, item), value_in(shape, before, list, item))
+  } by {
+    same_value(shape, before, after, list, item)
+  }
+}
+
+proof fn values_stay<T: Owned>(shape: Shape, before: [Layer<T>], after: [Layer<T>], item: ItemId) {
+  require every other: ItemId { other == item or has_same_own_values(before, after, other) }
+
+  claim every list: ListId {
+    every other: ItemId {
+      other == item
+        or identical(value_in(shape, after, list, other), value_in(shape, before, list, other))
+    }
+  } by {
+    if other != item { same_value(shape, before, after, list, other) }
+  }
+}

@@ -1,0 +1,136 @@
+// The terms that a tree's claims are written in. They're never compiled.
+
+part of inherit
+
+spec fn Tree.has_list(self, list: ListId) -> Bool { @shape.has(list) }
+
+spec fn Tree.items(self, list: ListId) -> [ItemId] { items_of(@layers, list) }
+
+spec fn Tree.value(self, list: ListId, item: ItemId) -> read T? {
+  value_in(@shape, @layers, list, item)
+}
+
+// Whether an override exists. The base has none.
+spec fn Tree.holds(self, override: Override) -> Bool {
+  Override { list, item, kind } = override
+  if @shape.parent_of(list) is none { return false }
+  layer = @layers[list.index]
+  match kind {
+    :addition => layer.is_added(item)
+    :removal => layer.has_removed(item)
+    :replacement => layer.changes.get(item) is some(:replaced(_))
+    :move => layer.moves(item)
+    :orphan => layer.is_orphan(item)
+  }
+}
+
+// Whether this is `before` with a new item at a position of a list.
+spec fn Tree.has_inserted(self, before: Tree<T>, list: ListId, at: Int, item: ItemId) -> Bool {
+  is_unused(before.layers, item)
+    and @items(list) == inserted(before.items(list), at, item)
+    and @is_edit_of(before, list, item, item)
+    and reports(before.layers, @layers, [])
+}
+
+// Whether this is `before` after an edit of one item in the list `top`. Unless the edit is a move,
+// that item is also `touched`.
+spec fn Tree.is_edit_of(
+  self,
+  before: Tree<T>,
+  top: ListId,
+  item: ItemId,
+  touched: ItemId?,
+) -> Bool {
+  @changes_only(before, top, item) and every list: ListId {
+    if @has_list(list) and list != top { @spares(before, top, list, touched) }
+  }
+}
+
+// Whether no list has a new value for any other item, and `top` has kept its overrides of them.
+spec fn Tree.changes_only(self, before: Tree<T>, top: ListId, item: ItemId) -> Bool {
+  identical(@shape, before.shape)
+    and @has_list(top)
+    and @layers[top.index].has_changed_only(before.layers[top.index], item)
+    and every list: ListId {
+      every other: ItemId {
+        other == item or identical(@value(list, other), before.value(list, other))
+      }
+    }
+}
+
+// Whether an edit of `top` has spared another list's own work. A removal is only forgotten once no
+// ancestor has its item, and a list that isn't below `top` doesn't change at all.
+spec fn Tree.spares(self, before: Tree<T>, top: ListId, list: ListId, touched: ItemId?) -> Bool {
+  if not (@has_list(list) and before.has_list(list)) { return false }
+  (was, now) = (before.layers[list.index], @layers[list.index])
+  now.keeps_own_work(was, touched)
+    and (every item: ItemId {
+      now.has_removed(item) == was.has_removed(item)
+        or (was.has_removed(item) and not is_above(@shape, @layers, list, item))
+    })
+    and (@shape.is_below(list, top) or identical(now, was))
+}
+
+// Whether no list has recorded anything about an item.
+spec fn is_unused<T: Owned>(layers: [Layer<T>], item: ItemId) -> Bool {
+  every list: ListId {
+    if list.index < layers.size {
+      layers[list.index].value(item) is none and not layers[list.index].has_removed(item)
+    }
+  }
+}
+
+// A list's items, in order.
+spec fn items_of<T: Owned>(layers: [Layer<T>], list: ListId) -> [ItemId] {
+  if list.index < layers.size { layers[list.index].order.items } else { [] }
+}
+
+// An item's value in a list is the one that the list gives it, or else its value in the parent.
+spec fn value_in<T: Owned>(
+  shape: Shape,
+  layers: [Layer<T>],
+  list: ListId,
+  item: ItemId,
+) -> read T? {
+  decreases list.index
+
+  if list.index >= layers.size { return none }
+  if layers[list.index].value(item) is some(value) { return value }
+  value_in(shape, layers, try shape.parent_of(list), item)
+}
+
+// Whether any ancestor of a list has the item.
+spec fn is_above<T: Owned>(shape: Shape, layers: [Layer<T>], list: ListId, item: ItemId) -> Bool {
+  shape.parent_of(list) is some(parent) and value_in(shape, layers, parent, item) is not none
+}
+
+// Whether a list's differences are sound, and are differences from what its parent has now.
+spec fn fits<T: Owned>(shape: Shape, layers: [Layer<T>], list: ListId) -> Bool {
+  list.index < layers.size
+    and layers[list.index].is_sound()
+    and layers[list.index].order.parent
+      == if shape.parent_of(list) is some(parent) { items_of(layers, parent) } else { [] }
+}
+
+spec fn is_in_step<T: Owned>(shape: Shape, layers: [Layer<T>]) -> Bool {
+  layers.size == shape.size() and every list: ListId {
+    if shape.has(list) { fits(shape, layers, list) }
+  }
+}
+
+spec fn is_orphan<T: Owned>(layers: [Layer<T>], override: Override) -> Bool {
+  override.kind == :orphan
+    and override.list.index < layers.size
+    and layers[override.list.index].is_orphan(override.item)
+}
+
+spec fn is_new_orphan<T: Owned>(before: [Layer<T>], after: [Layer<T>], override: Override) -> Bool {
+  is_orphan(after, override) and not is_orphan(before, override)
+}
+
+// Whether a report has every new orphan, and nothing else.
+spec fn reports<T: Owned>(before: [Layer<T>], after: [Layer<T>], report: [Override]) -> Bool {
+  every override: Override {
+    report.has(override) == is_new_orphan(before, after, override)
+  }
+}
