@@ -60,8 +60,21 @@ pub type Tree<T: Owned> { shape: Shape, layers: List<Layer<T>>, items_made: Int 
 
 // Makes a tree whose base list has these values.
 pub fn Tree.new(take values: List<T>) -> Tree<T> {
+  claim result.shape.size() == 1 and result.items(result.base()).size == values.size
+  claim every at in 0..values.size {
+    identical(result.value_at(result.base(), at), some(values[at]))
+  }
+
   var tree = Tree<T> { shape: Shape.new(), layers: [Layer.new(0, proof_only([]))], items_made: 0 }
-  for value in take values { tree.push(tree.base(), value) }
+  for done, value in take values {
+    invariant tree.shape.size() == 1 and tree.items(tree.base()).size == done
+    invariant every at in 0..done {
+      identical(tree.value_at(tree.base(), at), some((old values)[at]))
+    }
+
+    tree.push(tree.base(), value)
+  }
+
   tree
 }
 
@@ -69,8 +82,21 @@ pub fn Tree.base(self) -> ListId { ListId.at(0) }
 
 // Adds a list that has no overrides yet.
 pub fn Tree.derive(edit self, parent: ListId) -> ListId {
+  claim not (old self).has_list(result) and @shape.parent_of(result) == parent
+  claim every override: Override { @holds(override) == (old self).holds(override) }
+  claim every list: ListId {
+    if (old self).has_list(list) { @reads_as(old self, list) }
+  }
+
   @layers.push(Layer.new(@size(parent), @layer(parent).order.items))
-  @shape.add(parent)
+  list = @shape.add(parent)
+  prove every other: ListId {
+    if (old self).has_list(other) { @reads_as(old self, other) }
+  } by {
+    same_above(old self, self, other)
+  }
+
+  list
 }
 
 // Returns none for the base.
@@ -88,10 +114,20 @@ pub fn Tree.size(self, list: ListId) -> Int {
 }
 
 // Returns the value at a position, or none if the list has no such position.
-pub fn Tree.get(self, list: ListId, at: Int) -> read T? { @value_of(list, try @item_at(list, at)) }
+pub fn Tree.get(self, list: ListId, at: Int) -> read T? {
+  claim identical(result, @value_at(list, at))
+    and (result is not none) == (0 <= at < @items(list).size)
+
+  item = try @item_at(list, at)
+  proof has_a_value(@shape, @layers, list, item)
+  @value_of(list, item)
+}
 
 // Returns a copy of the list's values, in order.
 pub fn Tree.values<T: Owned + Copy>(self, list: ListId) -> List<T> {
+  claim result.size == @items(list).size
+  claim every at, value in result { identical(some(value), @value_at(list, at)) }
+
   List.filled_by(@size(list), at => copy (@get(list, at) else panic("every item has a value")))
 }
 
@@ -179,18 +215,38 @@ pub fn Tree.origin(self, list: ListId, at: Int) -> Origin? {
 
 // Returns a list's differences from its parent, those of the oldest item first. The base has none.
 pub fn Tree.overrides(self, list: ListId) -> List<Override> {
+  claim every override: Override {
+    result.has(override) == (override.list == list and @holds(override))
+  }
+
+  // A list without overrides always equals its parent.
+  claim if result.is_empty() and @shape.parent_of(list) is some(parent) {
+    @items(list) == @items(parent)
+      and every item: ItemId { identical(@value(list, item), @value(parent, item)) }
+  }
+
   if @parent(list) is none { return [] }
   layer = @layer(list)
   var found = layer.changes.map((item, change) => Override { list, item, kind: kind_of(change) })
-  for item in layer.moved_items() { found.push(Override { list, item, kind: :move }) }
+  found.append(layer.moved_items().map(item => Override { list, item, kind: :move }))
   found.sort_by(override => override.item)
+  proof if found.is_empty() { no_overrides_equals_parent(self, list) }
   found
 }
 
 // Returns every orphan in the tree, those of the oldest list first.
 pub fn Tree.orphans(self) -> List<Override> {
+  claim every override: Override {
+    result.has(override) == (override.kind == :orphan and @holds(override))
+  }
+
   var found = List<Override>()
   for index in 0..@layers.size {
+    invariant every override: Override {
+      found.has(override)
+        == (override.list.index < index and override.kind == :orphan and @holds(override))
+    }
+
     found.append(@overrides(ListId.at(index)).filter(override => override.kind == :orphan))
   }
 
@@ -327,6 +383,9 @@ pub fn Tree.insert(edit self, list: ListId, at: Int, take value: T) -> ignorable
 
 // Adds an item after the list's last one, and attaches it to that one.
 pub fn Tree.push(edit self, list: ListId, take value: T) -> ignorable ItemId {
+  claim @has_inserted(old self, list, (old self).items(list).size, result)
+  claim identical(@value(list, result), some(value))
+
   @add(list, @size(list), value)
 }
 

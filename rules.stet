@@ -10,6 +10,16 @@ spec fn Tree.value(self, list: ListId, item: ItemId) -> read T? {
   value_in(@shape, @layers, list, item)
 }
 
+spec fn Tree.value_at(self, list: ListId, at: Int) -> read T? {
+  @value(list, try @items(list).get(at))
+}
+
+// Whether a list has the items that it had before, in the same order and with the same values.
+spec fn Tree.reads_as(self, before: Tree<T>, list: ListId) -> Bool {
+  @items(list) == before.items(list)
+    and every item in @items(list) { identical(@value(list, item), before.value(list, item)) }
+}
+
 // Whether an override exists. The base has none.
 spec fn Tree.holds(self, override: Override) -> Bool {
   Override { list, item, kind } = override

@@ -107,3 +107,41 @@ proof fn values_stay<T: Owned>(shape: Shape, before: [Layer<T>], after: [Layer<T
     if other != item { same_value(shape, before, after, list, other) }
   }
 }
+
+// A list's values only depend on it and its ancestors.
+proof fn same_above<T: Owned>(before: Tree<T>, after: Tree<T>, list: ListId) {
+  require before.has_list(list), after.has_list(list)
+  require every other: ListId {
+    if other == list or before.shape.is_below(list, other) {
+      other.index < after.layers.size
+        and other.index < before.layers.size
+        and after.shape.parent_of(other) == before.shape.parent_of(other)
+        and identical(after.layers[other.index], before.layers[other.index])
+    }
+  }
+
+  decreases list.index
+
+  claim every item: ItemId { identical(after.value(list, item), before.value(list, item)) }
+
+  if before.shape.parent_of(list) is some(parent) { same_above(before, after, parent) }
+}
+
+proof fn no_overrides_equals_parent<T: Owned>(tree: Tree<T>, list: ListId) {
+  require tree.shape.parent_of(list) is not none
+  require every override: Override { override.list != list or not tree.holds(override) }
+
+  layer = tree.layers[list.index]
+
+  claim layer.order.items == layer.order.parent
+    and every item: ItemId { not layer.changes.has(item) }
+
+  prove every item: ItemId { not layer.changes.has(item) and not layer.moves(item) } by {
+    prove not tree.holds(Override { list, item, kind: :move })
+    if layer.changes.get(item) is some(change) {
+      prove not tree.holds(Override { list, item, kind: kind_of(change) })
+    }
+  }
+
+  no_changes_equals_parent(layer)
+}
