@@ -57,6 +57,10 @@ pub type Tree<T: Owned> { shape: Shape, layers: List<Layer<T>>, items_made: Int 
   claim is_in_step(@shape, @layers)
   // The ids that are still to be given out are in no list.
   claim every item: ItemId { Int(item) < @items_made or is_unused(@layers, item) }
+  // A call that's refused changes nothing.
+  claim every pub method {
+    if fails { identical(self, old self) }
+  }
 
 // Makes a tree whose base list has these values.
 pub fn Tree.new(take values: List<T>) -> Tree<T> {
@@ -377,6 +381,11 @@ fn kind_of<T: Owned>(change: Change<T>) -> Kind {
 // the front.
 pub fn Tree.insert(edit self, list: ListId, at: Int, take value: T) -> ignorable ItemId
     fails Refusal {
+  claim fails == not 0 <= at <= (old self).items(list).size
+  claim if succeeds {
+    @has_inserted(old self, list, at, result) and identical(@value(list, result), some(value))
+  }
+
   if not 0 <= at <= @size(list) { fail :no_such_position(at) }
   @add(list, at, value)
 }
@@ -393,6 +402,15 @@ pub fn Tree.push(edit self, list: ListId, take value: T) -> ignorable ItemId {
 // to it attach to the nearest earlier survivor, or to the front. A list below that had replaced it
 // keeps its replacement, and those new orphans are returned.
 pub fn Tree.remove(edit self, list: ListId, at: Int) -> List<Override> fails Refusal {
+  spec was = (old self).items(list)
+
+  claim fails == not 0 <= at < was.size
+  claim if succeeds {
+    @items(list) == removed(was, at)
+      and @is_edit_of(old self, list, was[at], was[at])
+      and reports(old @layers, @layers, result)
+  }
+
   item = @item_at(list, at) else fail :no_such_position(at)
   proof has_a_value(@shape, @layers, list, item)
   @take_out(list, at, item, is_override: @is_above(list, item))
@@ -401,18 +419,43 @@ pub fn Tree.remove(edit self, list: ListId, at: Int) -> List<Override> fails Ref
 // Gives the item at a position a new value, in this list and those below it that haven't replaced
 // it themselves. It's still the same item, so what's attached to it stays attached.
 pub fn Tree.replace(edit self, list: ListId, at: Int, take value: T) fails Refusal {
+  spec was = (old self).items(list)
+
+  claim fails == not 0 <= at < was.size
+  claim if succeeds {
+    identical(@value(list, was[at]), some(value))
+      and @is_edit_of(old self, list, was[at], was[at])
+      and reports(old @layers, @layers, [])
+  }
+
+  claim every other: ListId { @items(other) == (old self).items(other) }
+
   item = @item_at(list, at) else fail :no_such_position(at)
   proof is_older(self, list, item)
   @layers[list.index].replace(item, value)
+  proof nothing_to_pass_down(old self, self, list, item)
 }
 
 // Moves one item, so that it ends up at position `to`. In the lists below, the additions that are
 // attached to it go with it, and a list that has moved it itself keeps it where it is.
 pub fn Tree.move(edit self, list: ListId, from: Int, to: Int) fails Refusal {
+  spec was = (old self).items(list)
+
+  claim fails == not (0 <= from < was.size and 0 <= to < was.size)
+  claim if succeeds {
+    @items(list) == moved(was, from, to)
+      and @is_edit_of(old self, list, was[from], none)
+      and reports(old @layers, @layers, [])
+  }
+
+  claim @keeps_values_of(old self)
+
   item = @item_at(list, from) else fail :no_such_position(from)
   if not 0 <= to < @size(list) { fail :no_such_position(to) }
   swap = @layers[list.index].move(from, to, item)
   pass_down(@shape, edit @layers, list, swap)
+  proof values_stay(@shape, old @layers, @layers, item)
+  proof same_values(@shape, old @layers, @layers, item)
 }
 
 fn Tree.add(edit self, list: ListId, at: Int, take value: T) -> ItemId {

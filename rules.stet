@@ -20,6 +20,13 @@ spec fn Tree.reads_as(self, before: Tree<T>, list: ListId) -> Bool {
     and every item in @items(list) { identical(@value(list, item), before.value(list, item)) }
 }
 
+// Whether every item has the value that it had before, in every list.
+spec fn Tree.keeps_values_of(self, before: Tree<T>) -> Bool {
+  every list: ListId {
+    every item: ItemId { identical(@value(list, item), before.value(list, item)) }
+  }
+}
+
 // Whether an override exists. The base has none.
 spec fn Tree.holds(self, override: Override) -> Bool {
   Override { list, item, kind } = override

@@ -145,3 +145,27 @@ proof fn no_overrides_equals_parent<T: Owned>(tree: Tree<T>, list: ListId) {
 
   no_changes_equals_parent(layer)
 }
+
+proof fn nothing_to_pass_down<T: Owned>(
+  before: Tree<T>,
+  after: Tree<T>,
+  top: ListId,
+  item: ItemId,
+) {
+  require identical(after.shape, before.shape), after.has_list(top)
+  require after.layers[top.index].has_changed_only(before.layers[top.index], item)
+  require every list: ListId {
+    if after.has_list(list) and list != top {
+      identical(after.layers[list.index], before.layers[list.index])
+    }
+  }
+
+  claim after.is_edit_of(before, top, item, item)
+
+  values_stay(after.shape, before.layers, after.layers, item)
+  prove every list: ListId {
+    if after.has_list(list) and list != top { after.spares(before, top, list, item) }
+  } by {
+    unchanged_keeps_own_work(after.layers[list.index], item)
+  }
+}
