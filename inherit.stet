@@ -7,7 +7,9 @@ pub module
 part flow, rules, proofs/inherit
 
 import ./item_id
-import ./items { can_edit, edited, inserted, is_like, moved, removed, same_but, subject }
+import ./items {
+  can_edit, edited, inserted, is_like, moved, others_keep_their_order, removed, same_but, subject,
+}
 import ./layer {
   Change, Layer, no_changes_equals_parent, same_changes_but, unchanged_keeps_own_work,
 }
@@ -269,22 +271,39 @@ pub fn Tree.has_override(self, override: Override) -> Bool {
 // Drops an override, so that the list follows its parent in that respect. An addition or an orphan
 // leaves the list, and the orphans that this makes below it are returned.
 pub fn Tree.revert(edit self, override: Override) -> List<Override> fails Refusal {
+  claim fails == not (old self).holds(override)
+  claim if succeeds {
+    @has_dropped(old self, override)
+      and same_but((old self).items(override.list), @items(override.list), override.item)
+      and @is_edit_of(old self, override.list, override.item, touched_by(override))
+      and reports(old @layers, @layers, result)
+  }
+
   if not @has_override(override) { fail :no_such_override }
   Override { list, item, kind } = override
   match kind {
     :addition | :orphan => {
-      return @take_out(list, @layer(list).position_of_placed(item), item, is_override: false)
+      at = @layer(list).position_of_placed(item)
+      proof others_keep_their_order(@items(list), :removed(at, item))
+      return @take_out(list, at, item, is_override: false)
     }
     :removal => if @layers[list.index].revert_removal(item) is some(insertion) {
+      proof others_keep_their_order((old self).items(list), insertion)
       pass_down(@shape, edit @layers, list, insertion)
+    } else {
+      proof nothing_to_pass_down(old self, self, list, item)
     }
-    :replacement => @layers[list.index].revert_replacement(item)
+    :replacement => {
+      @layers[list.index].revert_replacement(item)
+      proof nothing_to_pass_down(old self, self, list, item)
+    }
     :move => {
       swap = @layers[list.index].revert_move(item)
       pass_down(@shape, edit @layers, list, swap)
     }
   }
 
+  proof values_stay(@shape, old @layers, @layers, item)
   []
 }
 
@@ -307,9 +326,20 @@ pub fn Tree.promote(edit self, override: Override) -> List<Override> fails Refus
 
 // Accepts an orphan as an addition of its list, so that it's no longer reported.
 pub fn Tree.keep(edit self, orphan: Override) fails Refusal {
+  claim fails == not ((old self).holds(orphan) and orphan.kind == :orphan)
+  claim if succeeds {
+    @holds(Override { ..orphan, kind: :addition })
+      and @is_edit_of(old self, orphan.list, orphan.item, orphan.item)
+      and reports(old @layers, @layers, [])
+  }
+
+  claim @keeps_values_of(old self) and every list: ListId { @items(list) == (old self).items(list) }
+
   if not @has_override(orphan) { fail :no_such_override }
   if orphan.kind != :orphan { fail :not_an_orphan }
   @layers[orphan.list.index].keep(orphan.item)
+  proof nothing_to_pass_down(old self, self, orphan.list, orphan.item)
+  proof same_values(@shape, old @layers, @layers, orphan.item)
 }
 
 fn Tree.promote_addition(edit self, list: ListId, parent: ListId, item: ItemId) {

@@ -41,7 +41,9 @@ pub fn Layer.value(self, item: ItemId) -> read T? {
 
 // Returns the parent's items that this list has in a place of its own.
 pub fn Layer.moved_items(self) -> List<ItemId> {
-  claim every item: ItemId { result.has(item) == @moves(item) }
+  proved require @is_sound()
+
+  claim every item: ItemId { result.has(item) == @moves(item) } by { inherited_items(@order, item) }
 
   @order.skipped.items().filter(item => not @has_removed(item))
 }
@@ -56,8 +58,11 @@ pub fn Layer.position_of_placed(self, item: ItemId) -> Int {
 }
 
 pub fn Layer.has_moved(self, item: ItemId) -> Bool {
+  proved require @is_sound()
+
   claim result == @moves(item)
 
+  proof inherited_items(@order, item)
   @order.skipped.find(item) is not none and not @has_removed(item)
 }
 
@@ -284,7 +289,7 @@ pub spec fn Layer.is_added(self, item: ItemId) -> Bool { @changes.get(item) is s
 pub spec fn Layer.is_orphan(self, item: ItemId) -> Bool { @changes.get(item) is some(:orphaned(_)) }
 
 pub spec fn Layer.moves(self, item: ItemId) -> Bool {
-  @order.skipped.has(item) and not @has_removed(item)
+  @order.places(item) and @order.parent.has(item)
 }
 
 // Whether what the list has recorded about an item explains which of it and its parent have the

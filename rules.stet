@@ -41,6 +41,19 @@ spec fn Tree.holds(self, override: Override) -> Bool {
   }
 }
 
+// Whether a list has lost an override, and has all of its others and no more.
+spec fn Tree.has_dropped(self, before: Tree<T>, dropped: Override) -> Bool {
+  every override: Override {
+    if override.list == dropped.list {
+      @holds(override) == (before.holds(override) and override != dropped)
+    }
+  }
+}
+
+spec fn touched_by(override: Override) -> ItemId? {
+  if override.kind == :move { none } else { override.item }
+}
+
 // Whether this is `before` with a new item at a position of a list.
 spec fn Tree.has_inserted(self, before: Tree<T>, list: ListId, at: Int, item: ItemId) -> Bool {
   is_unused(before.layers, item)
