@@ -8,7 +8,8 @@ part flow, rules, proofs/inherit
 
 import ./item_id
 import ./items {
-  can_edit, edited, inserted, is_like, moved, others_keep_their_order, removed, same_but, subject,
+  can_edit, edited, inserted, is_like, move_keeps_others, moved, others_keep_their_order, removed,
+  same_but, subject,
 }
 import ./layer {
   Change, Layer, no_changes_equals_parent, same_changes_but, unchanged_keeps_own_work,
@@ -311,14 +312,18 @@ pub fn Tree.revert(edit self, override: Override) -> List<Override> fails Refusa
 // This list reads as it did. An added or moved item goes just after the item that it's attached to.
 // If it's a removal, the orphans that this makes in other lists are returned.
 pub fn Tree.promote(edit self, override: Override) -> List<Override> fails Refusal {
+  claim fails == not (old self).holds(override)
+  claim if succeeds {
+    @has_promoted(old self, override) and reports(old @layers, @layers, result)
+  }
+
   if not @has_override(override) { fail :no_such_override }
-  Override { list, item, kind } = override
-  parent = @parent(list) else panic("the base has no overrides")
-  match kind {
-    :addition | :orphan => @promote_addition(list, parent, item)
-    :removal => return @promote_removal(list, parent, item)
-    :replacement => @promote_replacement(list, parent, item)
-    :move => @promote_move(list, parent, item)
+  parent = @parent(override.list) else panic("the base has no overrides")
+  match override.kind {
+    :addition | :orphan => @promote_addition(override, parent)
+    :removal => return @promote_removal(override, parent)
+    :replacement => @promote_replacement(override, parent)
+    :move => @promote_move(override, parent)
   }
 
   []
@@ -342,53 +347,79 @@ pub fn Tree.keep(edit self, orphan: Override) fails Refusal {
   proof same_values(@shape, old @layers, @layers, orphan.item)
 }
 
-fn Tree.promote_addition(edit self, list: ListId, parent: ListId, item: ItemId) {
-  proved require @shape.parent_of(list) == parent
-  proved require @holds(Override { list, item, kind: :addition })
-    or @holds(Override { list, item, kind: :orphan })
+fn Tree.promote_addition(edit self, override: Override, parent: ListId) {
+  proved require @holds(override) and @shape.parent_of(override.list) == parent
+  proved require override.kind is :addition | :orphan
 
+  claim @has_promoted(old self, override) and reports(old @layers, @layers, [])
+
+  Override { list, item, .. } = override
   at = @layer(list).order.after_anchor(@layer(list).position_of_placed(item))
   value = @layers[list.index].take_value(item) else panic("an addition has a value")
   insertion = @layers[parent.index].insert(at, item, value)
+  proof others_keep_their_order((old self).items(parent), insertion)
   pass_down(@shape, edit @layers, parent, insertion)
+  proof values_stay(@shape, old @layers, @layers, item)
 }
 
-fn Tree.promote_removal(edit self, list: ListId, parent: ListId, item: ItemId) -> List<Override> {
-  proved require @shape.parent_of(list) == parent
-  proved require @holds(Override { list, item, kind: :removal })
+fn Tree.promote_removal(edit self, override: Override, parent: ListId) -> List<Override> {
+  proved require @holds(override) and @shape.parent_of(override.list) == parent
+  proved require override.kind is :removal
 
+  claim @has_promoted(old self, override) and reports(old @layers, @layers, result)
+
+  Override { list, item, .. } = override
   var orphans = List<Override>()
   proof inherited_items(@layer(list).order, item)
   if @layer(list).order.skipped.find(item) is some(at) {
     proof has_a_value(@shape, @layers, parent, item)
+    proof others_keep_their_order(@items(parent), :removed(at, item))
     orphans = @take_out(parent, at, item, is_override: @is_above(parent, item))
   } else {
     @layers[parent.index].remember_removal(item)
+    proof nothing_to_pass_down(old self, self, parent, item)
   }
 
+  spec removed_above = @layers
   @layers[list.index].forget_removal(item)
+  proof values_stay(@shape, old @layers, @layers, item)
+  proof same_values(@shape, removed_above, @layers, item)
   orphans
 }
 
-fn Tree.promote_replacement(edit self, list: ListId, parent: ListId, item: ItemId) {
-  proved require @shape.parent_of(list) == parent
-  proved require @holds(Override { list, item, kind: :replacement })
+fn Tree.promote_replacement(edit self, override: Override, parent: ListId) {
+  proved require @holds(override) and @shape.parent_of(override.list) == parent
+  proved require override.kind is :replacement
 
+  claim @has_promoted(old self, override) and reports(old @layers, @layers, [])
+
+  Override { list, item, .. } = override
   value = @layers[list.index].take_value(item) else panic("a replacement has a value")
+  proof is_older(old self, list, item)
   @layers[parent.index].replace(item, value)
+  proof values_stay(@shape, old @layers, @layers, item)
+  prove every layer in old @layers { layer.keeps_own_work(layer, item) } by {
+    unchanged_keeps_own_work(layer, item)
+  }
 }
 
-fn Tree.promote_move(edit self, list: ListId, parent: ListId, item: ItemId) {
-  proved require @shape.parent_of(list) == parent
-  proved require @holds(Override { list, item, kind: :move })
+fn Tree.promote_move(edit self, override: Override, parent: ListId) {
+  proved require @holds(override) and @shape.parent_of(override.list) == parent
+  proved require override.kind is :move
 
+  claim @has_promoted(old self, override) and reports(old @layers, @layers, [])
+
+  Override { list, item, .. } = override
   order = @layer(list).order
   from = order.skipped.find(item) else panic("the parent has every moved item")
   gap = order.after_anchor(@layer(list).position_of_placed(item))
   to = if from < gap { gap - 1 } else { gap }
+  proof move_keeps_others(@items(parent), from, to)
   swap = @layers[parent.index].move(from, to, item)
   pass_down(@shape, edit @layers, parent, swap)
   @layers[list.index].settle(item)
+  proof values_stay(@shape, old @layers, @layers, item)
+  proof same_values(@shape, old @layers, @layers, item)
 }
 
 // Returns the kind of a list's override of an item, apart from a move.

@@ -349,6 +349,7 @@ pub spec fn Layer.has_followed(self, before: Layer<T>, parent_edit: Edit) -> Boo
     and @keeps_own_work(before, subject(parent_edit))
     and @has_same_removals(before)
     and (not before.order.ignores(parent_edit) or @order.items == before.order.items)
+    and @order.is_ready_to_settle(before.order, parent_edit)
 }
 
 // Whether an effect says what has happened to the list.

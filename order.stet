@@ -232,6 +232,9 @@ pub fn Order.follow_swap(edit self, swap: Swap) -> Swap {
   claim every item: ItemId { @places(item) == (old self).places(item) }
   claim not (old self).is_split_by(:swapped(result))
   claim if (old self).ignores(:swapped(swap)) { @items == old @items }
+  claim every item: ItemId {
+    if (old self).has_made_move(swap, item) { @could_inherit(item) }
+  }
 
   start = @position_here(swap.start)
   middle = @position_here(swap.middle)
@@ -298,11 +301,32 @@ pub spec fn Order.is_split_by(self, change: Edit) -> Bool {
 
 // Whether a placed item is somewhere that it could be without a move.
 pub spec fn Order.could_inherit(self, item: ItemId) -> Bool {
+  any parent_at in 0..@parent.size {
+    @skipped.cell(parent_at) == item and @is_placed_at(item, parent_at)
+  }
+}
+
+// Whether a placed item comes between the same inherited items as a position of the parent does.
+pub spec fn Order.is_placed_at(self, item: ItemId, parent_at: Int) -> Bool {
   any at in 0..@items.size {
-    any parent_at in 0..@parent.size {
-      @placed.cell(at) == item
-        and @skipped.cell(parent_at) == item
-        and @placed.blanks(at) == @skipped.blanks(parent_at)
+    @placed.cell(at) == item and @placed.blanks(at) == @skipped.blanks(parent_at)
+  }
+}
+
+// Whether a swap in the parent just moves an item to where this list has moved it.
+pub spec fn Order.has_made_move(self, swap: Swap, item: ItemId) -> Bool {
+  Swap { start, middle, end } = swap
+  (middle == start + 1 and @skipped.cell(start) == item and @is_placed_at(item, end))
+    or (end == middle + 1 and @skipped.cell(middle) == item and @is_placed_at(item, start))
+}
+
+// Whether an item that the parent has just put where this list had it is inherited, or could be.
+pub spec fn Order.is_ready_to_settle(self, before: Order, parent_edit: Edit) -> Bool {
+  match parent_edit {
+    :inserted(parent_at, item) => not (before.is_placed_at(item, parent_at) and @places(item))
+    :removed(_, _) => true
+    :swapped(swap) => every item: ItemId {
+      if before.has_made_move(swap, item) { @could_inherit(item) }
     }
   }
 }

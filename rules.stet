@@ -76,6 +76,21 @@ spec fn Tree.is_edit_of(
   }
 }
 
+// Whether this is `before` with an override made in the parent instead. For every other list, it's
+// an edit of that parent.
+spec fn Tree.has_promoted(self, before: Tree<T>, override: Override) -> Bool {
+  parent = @shape.parent_of(override.list) else return false
+  @reads_as(before, override.list)
+    and @has_dropped(before, override)
+    and @changes_only(before, parent, override.item)
+    and same_but(before.items(parent), @items(parent), override.item)
+    and every list: ListId {
+      if @has_list(list) and list != parent and list != override.list {
+        @spares(before, parent, list, touched_by(override))
+      }
+    }
+}
+
 // Whether no list has a new value for any other item, and `top` has kept its overrides of them.
 spec fn Tree.changes_only(self, before: Tree<T>, top: ListId, item: ItemId) -> Bool {
   identical(@shape, before.shape)
@@ -96,7 +111,7 @@ spec fn Tree.spares(self, before: Tree<T>, top: ListId, list: ListId, touched: I
   now.keeps_own_work(was, touched)
     and (every item: ItemId {
       now.has_removed(item) == was.has_removed(item)
-        or (was.has_removed(item) and not is_above(@shape, @layers, list, item))
+        or (touched == item and was.has_removed(item) and not is_above(@shape, @layers, list, item))
     })
     and (@shape.is_below(list, top) or identical(now, was))
 }
