@@ -304,7 +304,7 @@ pub fn Tree.revert(edit self, override: Override) -> List<Override> fails Refusa
     }
   }
 
-  proof values_stay(@shape, old @layers, @layers, item)
+  proof values_stay(@shape, old @layers, @layers, list, item)
   []
 }
 
@@ -359,7 +359,7 @@ fn Tree.promote_addition(edit self, override: Override, parent: ListId) {
   insertion = @layers[parent.index].insert(at, item, value)
   proof others_keep_their_order((old self).items(parent), insertion)
   pass_down(@shape, edit @layers, parent, insertion)
-  proof values_stay(@shape, old @layers, @layers, item)
+  proof values_stay(@shape, old @layers, @layers, parent, item)
 }
 
 fn Tree.promote_removal(edit self, override: Override, parent: ListId) -> List<Override> {
@@ -380,10 +380,19 @@ fn Tree.promote_removal(edit self, override: Override, parent: ListId) -> List<O
     proof nothing_to_pass_down(old self, self, parent, item)
   }
 
+  // These steps make the proof several times quicker.
+  prove @changes_only(old self, parent, item) and @items(list) == (old self).items(list)
+  prove every other: ListId {
+    if @has_list(other) and other != parent { @spares(old self, parent, other, item) }
+  }
+
+  prove not @items(parent).has(item)
+
   spec removed_above = @layers
   @layers[list.index].forget_removal(item)
-  proof values_stay(@shape, old @layers, @layers, item)
+  proof values_stay(@shape, old @layers, @layers, parent, item)
   proof same_values(@shape, removed_above, @layers, item)
+  prove @has_dropped(old self, override) by { loses_just_a_removal(old self, self, override) }
   orphans
 }
 
@@ -397,7 +406,7 @@ fn Tree.promote_replacement(edit self, override: Override, parent: ListId) {
   value = @layers[list.index].take_value(item) else panic("a replacement has a value")
   proof is_older(old self, list, item)
   @layers[parent.index].replace(item, value)
-  proof values_stay(@shape, old @layers, @layers, item)
+  proof values_stay(@shape, old @layers, @layers, parent, item)
   prove every layer in old @layers { layer.keeps_own_work(layer, item) } by {
     unchanged_keeps_own_work(layer, item)
   }
@@ -418,7 +427,7 @@ fn Tree.promote_move(edit self, override: Override, parent: ListId) {
   swap = @layers[parent.index].move(from, to, item)
   pass_down(@shape, edit @layers, parent, swap)
   @layers[list.index].settle(item)
-  proof values_stay(@shape, old @layers, @layers, item)
+  proof values_stay(@shape, old @layers, @layers, parent, item)
   proof same_values(@shape, old @layers, @layers, item)
 }
 
@@ -515,7 +524,7 @@ pub fn Tree.move(edit self, list: ListId, from: Int, to: Int) fails Refusal {
   if not 0 <= to < @size(list) { fail :no_such_position(to) }
   swap = @layers[list.index].move(from, to, item)
   pass_down(@shape, edit @layers, list, swap)
-  proof values_stay(@shape, old @layers, @layers, item)
+  proof values_stay(@shape, old @layers, @layers, list, item)
   proof same_values(@shape, old @layers, @layers, item)
 }
 
@@ -529,7 +538,13 @@ fn Tree.add(edit self, list: ListId, at: Int, take value: T) -> ItemId {
   @items_made += 1
   insertion = @layers[list.index].insert(at, item, value)
   pass_down(@shape, edit @layers, list, insertion)
-  proof values_stay(@shape, old @layers, @layers, item)
+  proof values_stay(@shape, old @layers, @layers, list, item)
+  prove every below: ListId {
+    if @shape.is_below(below, list) { @shares(below, list, item) }
+  } by {
+    reaches_down(self, list, below, item)
+  }
+
   item
 }
 
@@ -559,7 +574,7 @@ fn Tree.take_out(
   spec passed = @layers
   if not @is_above(list, item) { forget_removals(@shape, edit @layers, list, item) }
   proof same_values(@shape, passed, @layers, item)
-  proof values_stay(@shape, old @layers, @layers, item)
+  proof values_stay(@shape, old @layers, @layers, list, item)
   orphans
 }
 

@@ -60,6 +60,14 @@ spec fn Tree.has_inserted(self, before: Tree<T>, list: ListId, at: Int, item: It
     and @items(list) == inserted(before.items(list), at, item)
     and @is_edit_of(before, list, item, item)
     and reports(before.layers, @layers, [])
+    and every below: ListId {
+      if @shape.is_below(below, list) { @shares(below, list, item) }
+    }
+}
+
+// Whether two lists both have an item, with the same value.
+spec fn Tree.shares(self, a: ListId, b: ListId, item: ItemId) -> Bool {
+  @items(a).has(item) and @items(b).has(item) and identical(@value(a, item), @value(b, item))
 }
 
 // Whether this is `before` after an edit of one item in the list `top`. Unless the edit is a move,
@@ -113,7 +121,7 @@ spec fn Tree.spares(self, before: Tree<T>, top: ListId, list: ListId, touched: I
       now.has_removed(item) == was.has_removed(item)
         or (touched == item and was.has_removed(item) and not is_above(@shape, @layers, list, item))
     })
-    and (@shape.is_below(list, top) or identical(now, was))
+    and (@shape.is_below(list, top) or (identical(now, was) and @reads_as(before, list)))
 }
 
 // Whether no list has recorded anything about an item.

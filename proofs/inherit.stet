@@ -95,16 +95,75 @@ proof fn same_values<T: Owned>(shape: Shape, before: [Layer<T>], after: [Layer<T
   }
 }
 
-proof fn values_stay<T: Owned>(shape: Shape, before: [Layer<T>], after: [Layer<T>], item: ItemId) {
+// Whether the lists that aren't at or below `top` are as they were.
+spec fn is_same_outside<T: Owned>(
+  shape: Shape,
+  before: [Layer<T>],
+  after: [Layer<T>],
+  top: ListId,
+) -> Bool {
+  before.size == after.size and every list: ListId {
+    list.index >= after.size
+      or list == top
+      or shape.is_below(list, top)
+      or identical(after[list.index], before[list.index])
+  }
+}
+
+proof fn same_value_outside<T: Owned>(
+  shape: Shape,
+  before: [Layer<T>],
+  after: [Layer<T>],
+  top: ListId,
+  list: ListId,
+  item: ItemId,
+) {
+  require is_same_outside(shape, before, after, top)
+  decreases list.index
+
+  claim list == top
+    or shape.is_below(list, top)
+    or identical(value_in(shape, after, list, item), value_in(shape, before, list, item))
+
+  if shape.parent_of(list) is some(parent) {
+    same_value_outside(shape, before, after, top, parent, item)
+  }
+}
+
+// An edit of one item in `top` can only change that item's value, and only from there down.
+proof fn values_stay<T: Owned>(
+  shape: Shape,
+  before: [Layer<T>],
+  after: [Layer<T>],
+  top: ListId,
+  item: ItemId,
+) {
   require every other: ItemId { other == item or has_same_own_values(before, after, other) }
+  require is_same_outside(shape, before, after, top)
 
   claim every list: ListId {
     every other: ItemId {
-      other == item
+      (other == item and (list == top or shape.is_below(list, top)))
         or identical(value_in(shape, after, list, other), value_in(shape, before, list, other))
     }
   } by {
     if other != item { same_value(shape, before, after, list, other) }
+    same_value_outside(shape, before, after, top, list, other)
+  }
+}
+
+proof fn reaches_down<T: Owned>(tree: Tree<T>, top: ListId, list: ListId, item: ItemId) {
+  require tree.items(top).has(item), tree.shape.is_below(list, top)
+  require every other: ListId {
+    if tree.has_list(other) and other != top { not tree.layers[other.index].changes.has(item) }
+  }
+
+  decreases list.index
+
+  claim tree.shares(list, top, item)
+
+  if tree.shape.parent_of(list) is some(parent) and parent != top {
+    reaches_down(tree, top, parent, item)
   }
 }
 
@@ -162,10 +221,31 @@ proof fn nothing_to_pass_down<T: Owned>(
 
   claim after.is_edit_of(before, top, item, item)
 
-  values_stay(after.shape, before.layers, after.layers, item)
+  values_stay(after.shape, before.layers, after.layers, top, item)
   prove every list: ListId {
     if after.has_list(list) and list != top { after.spares(before, top, list, item) }
   } by {
     unchanged_keeps_own_work(after.layers[list.index], item)
   }
+}
+
+proof fn loses_just_a_removal<T: Owned>(before: Tree<T>, after: Tree<T>, removal: Override) {
+  require identical(after.shape, before.shape), before.holds(removal), removal.kind == :removal
+
+  was = before.layers[removal.list.index]
+  now = after.layers[removal.list.index]
+
+  require now.order.items == was.order.items, not now.has_removed(removal.item)
+  require every item: ItemId {
+    item == removal.item
+      or (now.keeps_value(was, item)
+        and now.keeps_place(was, item)
+        and now.has_removed(item) == was.has_removed(item)
+        and now.order.parent.has(item) == was.order.parent.has(item))
+  }
+
+  claim after.has_dropped(before, removal)
+
+  inherited_items(was.order, removal.item)
+  inherited_items(now.order, removal.item)
 }
