@@ -174,7 +174,8 @@ pub fn Tree.value_of(self, list: ListId, item: ItemId) -> read T? {
 
 // Returns the position of an item, or none if the list doesn't have it.
 pub fn Tree.position_of(self, list: ListId, item: ItemId) -> Int? {
-  claim if result is some(at) { @items(list).get(at) == item } else { not @items(list).has(item) }
+  claim (result is not none) == @items(list).has(item)
+  claim if result is some(at) { @items(list).get(at) == item }
 
   // This goes up to the list that placed the item, and then carries its position back down.
   var current = list, below = List<ListId>()
@@ -499,6 +500,9 @@ pub fn Tree.replace(edit self, list: ListId, at: Int, take value: T) fails Refus
   }
 
   claim every other: ListId { @items(other) == (old self).items(other) }
+  claim every override: Override {
+    is_orphan(@layers, override) == is_orphan(old @layers, override)
+  }
 
   item = @item_at(list, at) else fail :no_such_position(at)
   proof is_older(self, list, item)
@@ -519,6 +523,9 @@ pub fn Tree.move(edit self, list: ListId, from: Int, to: Int) fails Refusal {
   }
 
   claim @keeps_values_of(old self)
+  claim if succeeds {
+    identical(@layers[list.index].changes, (old @layers)[list.index].changes)
+  }
 
   item = @item_at(list, from) else fail :no_such_position(from)
   if not 0 <= to < @size(list) { fail :no_such_position(to) }

@@ -4,11 +4,204 @@
 // Each law only uses a tree's public calls, so it doesn't share a slip in the terms of rules.stet.
 // Each holds for every tree that those calls can build.
 
-import ./inherit { ListId, Tree }
+import ./inherit {
+  ItemId, Kind, ListId, Override, Tree, items_have_values, keeps_other_items, same_anchor,
+}
+import ./items { others_keep_their_order, same_but }
 
 pub fn no_overrides_equals_parent(tree: Tree<Int>, list: ListId) -> Bool {
   claim result
 
   parent = tree.parent(list) else return true
   not tree.overrides(list).is_empty() or tree.values(list) == tree.values(parent)
+}
+
+// Any call that edits a list.
+pub type Call =
+  | insert(Int, Int)
+  | push(Int)
+  | remove(Int)
+  | replace(Int, Int)
+  | move(Int, Int)
+  | revert(ItemId, Kind)
+  | promote(ItemId, Kind)
+  | keep(ItemId, Kind)
+
+// A list's own edits are those of an ordinary list. Promoting an override, or keeping an orphan,
+// never changes how the list reads.
+pub fn acts_as_an_ordinary_list(edit tree: Tree<Int>, list: ListId, call: Call) -> Bool {
+  claim result
+
+  var expected = tree.values(list)
+  _ = make(edit tree, list, call) catch _ { return tree.values(list) == expected }
+  match call {
+    :insert(at, value) => expected.insert(at, value)
+    :push(value) => expected.push(value)
+    :remove(at) => _ = expected.remove(at)
+    :replace(at, value) => expected[at] = value
+    :move(from, to) => {
+      value = expected.remove(from)
+      expected.insert(to, value)
+    }
+    :promote(_, _) | :keep(_, _) => {}
+    :revert(_, _) => return true
+  }
+
+  tree.values(list) == expected
+}
+
+// A value that I added or replaced is still in my list after any call that isn't aimed at it. If it
+// was a replacement whose original has now gone, the call reports it, and so does `orphans`.
+pub fn my_value_is_never_lost(
+  edit tree: Tree<Int>,
+  mine: Override,
+  list: ListId,
+  call: Call,
+) -> Bool {
+  claim result
+
+  if not tree.has_override(mine) or mine.kind is :removal | :move { return true }
+  value = tree.value_of(mine.list, mine.item)
+  report = make_unless_aimed_at(edit tree, list, call, mine) else return true
+
+  at = tree.position_of(mine.list, mine.item) else return false
+  if tree.get(mine.list, at) != value { return false }
+  parent = tree.parent(mine.list) else return false
+  if mine.kind != :replacement or tree.position_of(parent, mine.item) is not none { return true }
+  orphan = Override { ..mine, kind: :orphan }
+  report.has(orphan) and tree.orphans().has(orphan)
+}
+
+// An orphan stays reported until a call is aimed at it, or its original comes back.
+pub fn my_orphan_stays_reported(
+  edit tree: Tree<Int>,
+  mine: Override,
+  list: ListId,
+  call: Call,
+) -> Bool {
+  claim result
+
+  if not tree.orphans().has(mine) { return true }
+  _ = make_unless_aimed_at(edit tree, list, call, mine) else return true
+
+  parent = tree.parent(mine.list) else return false
+  tree.orphans().has(mine) or tree.position_of(parent, mine.item) is not none
+}
+
+// What I removed stays out after any call that isn't aimed at it, and the removal lasts while any
+// ancestor has the item.
+pub fn my_removal_lasts(edit tree: Tree<Int>, mine: Override, list: ListId, call: Call) -> Bool {
+  claim result
+
+  if not tree.has_override(mine) or mine.kind != :removal { return true }
+  _ = make_unless_aimed_at(edit tree, list, call, mine) else return true
+
+  proof items_have_values(tree, mine.list, mine.item)
+  tree.position_of(mine.list, mine.item) is none
+    and (tree.has_override(mine) or tree.value_of(mine.list, mine.item) is none)
+}
+
+// Whatever another list does, my addition comes just after the same item, unless that has gone. If
+// it was at the front, it's still there.
+pub fn my_addition_stays_attached(
+  edit tree: Tree<Int>,
+  mine: Override,
+  list: ListId,
+  call: Call,
+) -> Bool {
+  claim result
+
+  if not tree.has_override(mine) or mine.kind != :addition { return true }
+  was_at = tree.position_of(mine.list, mine.item) else return false
+  anchor = tree.item_at(mine.list, was_at - 1)
+  if not make_unless_it_edits(edit tree, list, call, mine.list) { return true }
+
+  proof same_anchor(old tree, tree, mine, was_at)
+  at = tree.position_of(mine.list, mine.item) else return false
+  tree.item_at(mine.list, at - 1) == anchor
+    or (anchor is some(item) and tree.position_of(mine.list, item) is none)
+}
+
+// When any list removes an item, all my other items stay, in their order. So an addition that was
+// attached to that item now comes just after the nearest earlier survivor.
+pub fn survivors_keep_their_order(
+  edit tree: Tree<Int>,
+  mine: ListId,
+  list: ListId,
+  at: Int,
+) -> Bool {
+  claim result
+
+  gone = tree.item_at(list, at) else return true
+  before = items_in(tree, mine)
+  proof others_keep_their_order(tree.items(list), :removed(at, gone))
+  _ = tree.remove(list, at) catch _ { return false }
+  prove same_but(before, tree.items(mine), gone)
+  proof unfold same_but(before, tree.items(mine), gone)
+  items_in(tree, mine).filter(item => item != gone) == before.filter(item => item != gone)
+}
+
+// Returns the orphans that the call reported.
+inline fn make(edit tree: Tree<Int>, list: ListId, call: Call) -> List<Override> {
+  match call {
+    :insert(at, value) => _ = tree.insert(list, at, value)
+    :push(value) => _ = tree.push(list, value)
+    :remove(at) => return tree.remove(list, at)
+    :replace(at, value) => tree.replace(list, at, value)
+    :move(from, to) => tree.move(list, from, to)
+    :revert(item, kind) => return tree.revert(Override { list, item, kind })
+    :promote(item, kind) => return tree.promote(Override { list, item, kind })
+    :keep(item, kind) => tree.keep(Override { list, item, kind })
+  }
+
+  []
+}
+
+// Returns none if the call is refused, or if it asks to change this item in this very list. A
+// promotion also edits the parent.
+fn make_unless_aimed_at(
+  edit tree: Tree<Int>,
+  list: ListId,
+  call: Call,
+  mine: Override,
+) -> List<Override>? {
+  proved require tree.holds(mine) and mine.kind != :move
+
+  claim if result is some(report) {
+    tree.keeps_item(old tree, mine.list, mine.item) and tree.is_reported(old tree, report)
+  } by {
+    cases call
+  }
+
+  is_aimed = match call {
+    :insert(_, _) | :push(_) | :move(_, _) => false
+    :remove(at) | :replace(at, _) => list == mine.list and tree.item_at(list, at) == mine.item
+    :revert(item, _) | :keep(item, _) => list == mine.list and item == mine.item
+    :promote(item, _) => item == mine.item and (list == mine.list or tree.parent(list) == mine.list)
+  }
+
+  if is_aimed { return none }
+  report = make(edit tree, list, call) catch _ { return none }
+  proof if call is :promote(item, kind) and list == mine.list {
+    keeps_other_items(old tree, tree, Override { list, item, kind }, mine.item)
+  }
+
+  report
+}
+
+// Returns false if the call is refused, or is an edit of my own list.
+fn make_unless_it_edits(edit tree: Tree<Int>, list: ListId, call: Call, mine: ListId) -> Bool {
+  proved require tree.has_list(mine)
+
+  claim if result { tree.stays_attached(old tree, mine) } by { cases call }
+
+  if list == mine or (call is :promote(_, _) and tree.parent(list) == mine) { return false }
+  _ = make(edit tree, list, call) catch _ { return false }
+  true
+}
+
+fn items_in(tree: Tree<Int>, list: ListId) -> List<ItemId> {
+  claim result == tree.items(list)
+
+  List.filled_by(tree.size(list), at => tree.item_at(list, at) else panic("it's within the size"))
 }

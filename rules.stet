@@ -2,9 +2,9 @@
 
 part of inherit
 
-spec fn Tree.has_list(self, list: ListId) -> Bool { @shape.has(list) }
+internal spec fn Tree.has_list(self, list: ListId) -> Bool { @shape.has(list) }
 
-spec fn Tree.items(self, list: ListId) -> [ItemId] { items_of(@layers, list) }
+internal spec fn Tree.items(self, list: ListId) -> [ItemId] { items_of(@layers, list) }
 
 spec fn Tree.value(self, list: ListId, item: ItemId) -> read T? {
   value_in(@shape, @layers, list, item)
@@ -28,7 +28,7 @@ spec fn Tree.keeps_values_of(self, before: Tree<T>) -> Bool {
 }
 
 // Whether an override exists. The base has none.
-spec fn Tree.holds(self, override: Override) -> Bool {
+internal spec fn Tree.holds(self, override: Override) -> Bool {
   Override { list, item, kind } = override
   if @shape.parent_of(list) is none { return false }
   layer = @layers[list.index]

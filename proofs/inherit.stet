@@ -249,3 +249,81 @@ proof fn loses_just_a_removal<T: Owned>(before: Tree<T>, after: Tree<T>, removal
   inherited_items(was.order, removal.item)
   inherited_items(now.order, removal.item)
 }
+
+// These are for proved.stet, which can't look inside a tree.
+
+internal proof fn items_have_values<T: Owned>(tree: Tree<T>, list: ListId, item: ItemId) {
+  claim if tree.items(list).has(item) { tree.value(list, item) is not none }
+
+  if tree.has_list(list) { has_a_value(tree.shape, tree.layers, list, item) }
+}
+
+internal spec fn Tree.is_reported(self, before: Tree<T>, report: [Override]) -> Bool {
+  reports(before.layers, @layers, report)
+}
+
+internal spec fn Tree.keeps_item(self, before: Tree<T>, list: ListId, item: ItemId) -> Bool {
+  if not (identical(@shape, before.shape) and @has_list(list)) { return false }
+  (was, now) = (before.layers[list.index], @layers[list.index])
+  identical(now.value(item), was.value(item))
+    and (was.is_added(item) or not now.is_added(item))
+    and (now.has_removed(item)
+      or not was.has_removed(item)
+      or not is_above(@shape, @layers, list, item))
+}
+
+internal proof fn keeps_other_items<T: Owned>(
+  before: Tree<T>,
+  after: Tree<T>,
+  promoted: Override,
+  item: ItemId,
+) {
+  list = promoted.list
+
+  require after.has_promoted(before, promoted), item != promoted.item
+
+  claim after.keeps_item(before, list, item)
+
+  prove identical(after.value(list, item), before.value(list, item))
+  (addition, removal) =
+    (Override { list, item, kind: :addition }, Override { list, item, kind: :removal })
+  (replacement, orphan) =
+    (Override { list, item, kind: :replacement }, Override { list, item, kind: :orphan })
+  prove after.holds(addition) == before.holds(addition),
+    after.holds(removal) == before.holds(removal)
+  prove after.holds(replacement) == before.holds(replacement),
+    after.holds(orphan) == before.holds(orphan)
+}
+
+internal spec fn Tree.stays_attached(self, before: Tree<T>, list: ListId) -> Bool {
+  @has_list(list)
+    and before.has_list(list)
+    and @layers[list.index].keeps_own_work(before.layers[list.index], none)
+}
+
+internal proof fn same_anchor<T: Owned>(
+  before: Tree<T>,
+  after: Tree<T>,
+  addition: Override,
+  was_at: Int,
+) {
+  (list, item) = (addition.list, addition.item)
+
+  require before.holds(addition), addition.kind == :addition, after.stays_attached(before, list)
+  require before.items(list).get(was_at) == item
+
+  anchor = before.items(list).get(was_at - 1)
+
+  claim after.items(list).has(item)
+  claim every at: Int {
+    if after.items(list).get(at) == item {
+      after.items(list).get(at - 1) == anchor
+        or (anchor is some(gone) and not after.items(list).has(gone))
+    }
+  }
+
+  order = before.layers[list.index].order
+  inherited_items(order, item)
+  prove order.is_attached(was_at)
+  unfold order.stays_attached_in(after.items(list))
+}
