@@ -14,7 +14,7 @@ import ./items {
 import ./layer {
   Change, Layer, no_changes_equals_parent, same_changes_but, unchanged_keeps_own_work,
 }
-import ./order { Edit, inherited_items }
+import ./order { Edit, inherited_items, inherited_position }
 import ./shape { Shape }
 
 // Names one item. It's the same in every list that has the item, and is never reused.

@@ -75,7 +75,7 @@ pub fn Order.source(self, at: Int) -> Source {
     :placed(item) => item == @items[at] and @placed.cell(at) == item
     :inherited(parent_at) => 0 <= parent_at < @parent.size
       and @parent[parent_at] == @items[at]
-      and pairs(@skipped, @placed, parent_at, at)
+      and @inherits(parent_at, at)
   }
 
   if @placed.get(at) is some(item) { :placed(item) } else { :inherited(@position_in_parent(at)) }
@@ -86,9 +86,7 @@ pub fn Order.inherited_position(self, parent_at: Int) -> Int? {
   proved require 0 <= parent_at < @parent.size
 
   claim if result is some(at) {
-    0 <= at < @items.size
-      and @items[at] == @parent[parent_at]
-      and pairs(@skipped, @placed, parent_at, at)
+    0 <= at < @items.size and @items[at] == @parent[parent_at] and @inherits(parent_at, at)
   } else {
     @skipped.cell(parent_at) == @parent[parent_at]
   }
@@ -339,6 +337,10 @@ pub spec fn Order.ignores(self, parent_edit: Edit) -> Bool {
     :swapped(swap) => @skipped.blanks(swap.middle) == @skipped.blanks(swap.start)
       or @skipped.blanks(swap.middle) == @skipped.blanks(swap.end)
   }
+}
+
+pub spec fn Order.inherits(self, parent_at: Int, at: Int) -> Bool {
+  pairs(@skipped, @placed, parent_at, at)
 }
 
 // Whether the two rows turn the parent's items into the list's.

@@ -5,7 +5,8 @@
 // Each holds for every tree that those calls can build.
 
 import ./inherit {
-  ItemId, Kind, ListId, Override, Tree, items_have_values, keeps_other_items, same_anchor,
+  ItemId, Kind, ListId, Override, Tree, is_inherited_from, items_have_values, keeps_other_items,
+  same_anchor,
 }
 import ./items { others_keep_their_order, same_but }
 
@@ -14,6 +15,47 @@ pub fn no_overrides_equals_parent(tree: Tree<Int>, list: ListId) -> Bool {
 
   parent = tree.parent(list) else return true
   not tree.overrides(list).is_empty() or tree.values(list) == tree.values(parent)
+}
+
+// An item that I haven't added, removed or replaced is in my list just when it's in the parent, and
+// has the parent's value.
+pub fn items_follow_the_parent(tree: Tree<Int>, list: ListId, item: ItemId) -> Bool {
+  claim result
+
+  parent = tree.parent(list) else return true
+  if tree.has_override(Override { list, item, kind: :addition })
+      or tree.has_override(Override { list, item, kind: :removal })
+      or tree.has_override(Override { list, item, kind: :replacement })
+      or tree.has_override(Override { list, item, kind: :orphan }) {
+    return true
+  }
+
+  (tree.position_of(list, item) is none) == (tree.position_of(parent, item) is none)
+    and tree.value_of(list, item) == tree.value_of(parent, item)
+}
+
+// Two of the parent's items that I haven't moved come in the parent's order.
+pub fn order_follows_the_parent(tree: Tree<Int>, list: ListId, a: ItemId, b: ItemId) -> Bool {
+  claim result
+
+  parent = tree.parent(list) else return true
+  if tree.has_override(Override { list, item: a, kind: :move }) { return true }
+  if tree.has_override(Override { list, item: b, kind: :move }) { return true }
+  a_at = tree.position_of(list, a) else return true
+  b_at = tree.position_of(list, b) else return true
+  a_above = tree.position_of(parent, a) else return true
+  b_above = tree.position_of(parent, b) else return true
+  proof is_inherited_from(tree, list, a_at, a_above)
+  proof is_inherited_from(tree, list, b_at, b_above)
+  (a_at < b_at) == (a_above < b_above)
+}
+
+// No list has an item twice.
+pub fn each_item_is_there_once(tree: Tree<Int>, list: ListId, at: Int) -> Bool {
+  claim result
+
+  item = tree.item_at(list, at) else return true
+  tree.position_of(list, item) == at
 }
 
 // Any call that edits a list.

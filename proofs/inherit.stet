@@ -258,6 +258,24 @@ internal proof fn items_have_values<T: Owned>(tree: Tree<T>, list: ListId, item:
   if tree.has_list(list) { has_a_value(tree.shape, tree.layers, list, item) }
 }
 
+internal proof fn is_inherited_from<T: Owned>(
+  tree: Tree<T>,
+  list: ListId,
+  at: Int,
+  parent_at: Int,
+) {
+  require tree.has_list(list)
+
+  order = tree.layers[list.index].order
+
+  require 0 <= at < order.items.size, order.parent.get(parent_at) == order.items[at]
+  require not tree.layers[list.index].moves(order.items[at])
+
+  claim order.inherits(parent_at, at)
+
+  inherited_position(order, parent_at, at)
+}
+
 internal spec fn Tree.is_reported(self, before: Tree<T>, report: [Override]) -> Bool {
   reports(before.layers, @layers, report)
 }

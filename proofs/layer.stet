@@ -22,3 +22,23 @@ pub proof fn unchanged_keeps_own_work<T: Owned>(layer: Layer<T>, touched: ItemId
 
   attached_if_unchanged(layer.order)
 }
+
+// A list stores only its differences: each mark in its two rows belongs to an override, and no item
+// has two marks in one row.
+pub proof fn stores_only_differences<T: Owned>(layer: Layer<T>, at: Int, other_at: Int) {
+  require layer.is_sound(), at != other_at
+
+  (skipped, placed) = (layer.order.skipped, layer.order.placed)
+
+  claim if skipped.cell(at) is some(item) {
+    (layer.has_removed(item) or layer.moves(item)) and skipped.cell(other_at) != item
+  }
+
+  claim if placed.cell(at) is some(item) {
+    (layer.is_added(item) or layer.is_orphan(item) or layer.moves(item))
+      and placed.cell(other_at) != item
+  }
+
+  if skipped.cell(at) is some(item) { inherited_items(layer.order, item) }
+  if placed.cell(at) is some(item) { inherited_items(layer.order, item) }
+}

@@ -36,3 +36,14 @@ pub proof fn same_if_nothing_is_marked(order: Order) {
   has_first_mark(order.placed)
   has_first_mark(order.skipped)
 }
+
+pub proof fn inherited_position(order: Order, parent_at: Int, at: Int) {
+  require 0 <= at < order.items.size, order.parent.get(parent_at) == order.items[at]
+  require not order.places(order.items[at])
+
+  claim order.inherits(parent_at, at)
+
+  prove order.placed.cell(at) is none
+
+  blank_exists(order.skipped, order.placed.blanks(at), order.skipped.size)
+}
