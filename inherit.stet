@@ -16,6 +16,7 @@ import ./layer {
 }
 import ./order { Edit, inherited_items, inherited_position }
 import ./shape { Shape }
+import ./sparse { one_more }
 
 // Names one item. It's the same in every list that has the item, and is never reused.
 pub type ItemId = item_id.ItemId
@@ -205,9 +206,16 @@ pub fn Tree.position_of(self, list: ListId, item: ItemId) -> Int? {
 
 // Says where the item at a position came from, or returns none if the list has no such position.
 pub fn Tree.origin(self, list: ListId, at: Int) -> Origin? {
+  claim (result is not none) == (0 <= at < @items(list).size)
+  claim if result is some(origin) { @is_origin(list, @items(list)[at], origin) }
+
   item = try @item_at(list, at)
   var current = list, replaced_in: ListId? = none, moved_in: ListId? = none
   loop {
+    invariant @items(current).has(item) and (current == list or @shape.is_below(list, current))
+    invariant @is_origin_so_far(list, item, current, replaced_in, moved_in)
+
+    proof steps_up(@shape, list, current)
     kind = @change_kind(current, item)
     if kind is some(:addition | :orphan) {
       return Origin { added_in: current, is_orphan: kind == :orphan, replaced_in, moved_in }
@@ -285,6 +293,7 @@ pub fn Tree.revert(edit self, override: Override) -> List<Override> fails Refusa
   Override { list, item, kind } = override
   match kind {
     :addition | :orphan => {
+      proof inherited_items(@layer(list).order, item)
       at = @layer(list).position_of_placed(item)
       proof others_keep_their_order(@items(list), :removed(at, item))
       return @take_out(list, at, item, is_override: false)
@@ -355,6 +364,7 @@ fn Tree.promote_addition(edit self, override: Override, parent: ListId) {
   claim @has_promoted(old self, override) and reports(old @layers, @layers, [])
 
   Override { list, item, .. } = override
+  proof inherited_items(@layer(list).order, item)
   at = @layer(list).order.after_anchor(@layer(list).position_of_placed(item))
   value = @layers[list.index].take_value(item) else panic("an addition has a value")
   insertion = @layers[parent.index].insert(at, item, value)
@@ -421,6 +431,7 @@ fn Tree.promote_move(edit self, override: Override, parent: ListId) {
 
   Override { list, item, .. } = override
   order = @layer(list).order
+  proof inherited_items(order, item)
   from = order.skipped.find(item) else panic("the parent has every moved item")
   gap = order.after_anchor(@layer(list).position_of_placed(item))
   to = if from < gap { gap - 1 } else { gap }
@@ -542,7 +553,7 @@ fn Tree.add(edit self, list: ListId, at: Int, take value: T) -> ItemId {
 
   item = ItemId(@items_made)
   proof is_older(self, list, item)
-  @items_made += 1
+  @items_made = one_more(@items_made)
   insertion = @layers[list.index].insert(at, item, value)
   pass_down(@shape, edit @layers, list, insertion)
   proof values_stay(@shape, old @layers, @layers, list, item)

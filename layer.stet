@@ -50,6 +50,8 @@ pub fn Layer.moved_items(self) -> List<ItemId> {
 
 // Returns the position of an item that this list added, moved or has as an orphan.
 pub fn Layer.position_of_placed(self, item: ItemId) -> Int {
+  proved require @order.places(item)
+
   claim 0 <= result < @order.items.size
     and @order.items[result] == item
     and @order.placed.cell(result) == item
@@ -177,7 +179,7 @@ pub fn Layer.keep(edit self, item: ItemId) {
 
 // Stops counting an item as moved, if it's where the parent now has it.
 pub fn Layer.settle(edit self, item: ItemId) {
-  proved require @is_sound()
+  proved require @is_sound() and @order.places(item)
 
   claim @order.items == old @order.items and @has_changed_only(old self, item)
   claim identical(@changes, old @changes)

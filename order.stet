@@ -248,11 +248,15 @@ pub fn Order.follow_swap(edit self, swap: Swap) -> Swap {
 // Returns the parent's position for the first inherited item at or after a position of this list.
 // If there's none, it returns the parent's size.
 fn Order.position_in_parent(self, at: Int) -> Int {
+  proved require 0 <= at <= @items.size
+
   @skipped.after_blanks(@placed.blanks_before(at))
 }
 
 // The reverse of `position_in_parent`.
 fn Order.position_here(self, parent_at: Int) -> Int {
+  proved require 0 <= parent_at <= @parent.size
+
   @placed.after_blanks(@skipped.blanks_before(parent_at))
 }
 

@@ -8,6 +8,8 @@ import ./inherit {
   ItemId, Kind, ListId, Override, Tree, is_inherited_from, items_have_values, keeps_other_items,
   same_anchor,
 }
+import ./shape { Shape }
+import ./sparse { one_more }
 import ./items { others_keep_their_order, same_but }
 
 pub fn no_overrides_equals_parent(tree: Tree<Int>, list: ListId) -> Bool {
@@ -181,6 +183,29 @@ pub fn survivors_keep_their_order(
   prove same_but(before, tree.items(mine), gone)
   proof unfold same_but(before, tree.items(mine), gone)
   items_in(tree, mine).filter(item => item != gone) == before.filter(item => item != gone)
+}
+
+// A call only panics if it's given another tree's ListId, or a count of items passes 2^63.
+pub fn edits_never_panic(edit tree: Tree<Int>, list: ListId, call: Call) {
+  claim never panics except [Shape.index_of, one_more]
+
+  _ = make(edit tree, list, call) catch _ { return }
+}
+
+pub fn making_lists_never_panics(edit tree: Tree<Int>, list: ListId, take values: List<Int>) {
+  claim never panics except [Shape.index_of, one_more]
+
+  _ = Tree.new(values)
+  _ = tree.derive(list)
+}
+
+pub fn reads_never_panic(tree: Tree<Int>, list: ListId, at: Int, override: Override) {
+  claim never panics except [Shape.index_of]
+
+  _ = (tree.parent(list), tree.children(list), tree.size(list), tree.values(list))
+  _ = (tree.get(list, at), tree.item_at(list, at), tree.origin(list, at))
+  _ = (tree.position_of(list, override.item), tree.value_of(list, override.item))
+  _ = (tree.overrides(list), tree.has_override(override), tree.orphans())
 }
 
 // Returns the orphans that the call reported.

@@ -53,8 +53,9 @@ pub fn Sparse.blanks_before(self, at: Int) -> Int {
 // Returns the position of the blank cell that has `count` others before it. If that's all of them,
 // it returns the size.
 pub fn Sparse.after_blanks(self, count: Int) -> Int {
-  claim @blanks(result) == count and @cell(result) is none
-  claim if 0 <= count <= @blanks(@size) { 0 <= result <= @size }
+  proved require 0 <= count <= @blanks(@size)
+
+  claim @blanks(result) == count and @cell(result) is none and 0 <= result <= @size
 
   var low = 0, high = @marks.size
   while low < high {
@@ -89,7 +90,7 @@ pub fn Sparse.insert(edit self, at: Int, cell: ItemId?) {
   index = @marks_before(at)
   shift(edit @marks[index..], 1)
   if cell is some(item) { @marks.insert(index, Mark { at, item }) }
-  @size += 1
+  @size = one_more(@size)
 }
 
 pub fn Sparse.set(edit self, at: Int, cell: ItemId?) {
@@ -159,6 +160,9 @@ pub fn Sparse.swap(edit self, start: Int, middle: Int, end: Int) {
   }
 }
 
+// This has a function of its own so that claims can allow just this overflow.
+pub fn one_more(count: Int) -> Int { count + 1 }
+
 fn Sparse.marks_before(self, at: Int) -> Int {
   claim result == rank(@marks, at)
 
@@ -166,6 +170,8 @@ fn Sparse.marks_before(self, at: Int) -> Int {
 }
 
 fn shift(edit marks: [Mark], distance: Int) {
+  proved require every mark in marks { 0 <= mark.at + distance <= Int.max_value() }
+
   claim every i, mark in old marks {
     marks[i].at == mark.at + distance and marks[i].item == mark.item
   }

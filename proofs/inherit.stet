@@ -250,6 +250,20 @@ proof fn loses_just_a_removal<T: Owned>(before: Tree<T>, after: Tree<T>, removal
   inherited_items(now.order, removal.item)
 }
 
+// The next of a list's ancestors above `current` is the parent of that one.
+proof fn steps_up(shape: Shape, list: ListId, current: ListId) {
+  require current == list or shape.is_below(list, current)
+  decreases list.index
+
+  claim if shape.parent_of(current) is some(parent) {
+    shape.is_below(list, parent) and every other: ListId {
+      not (shape.is_below(list, other) and parent.index < other.index < current.index)
+    }
+  }
+
+  if current != list and shape.parent_of(list) is some(above) { steps_up(shape, above, current) }
+}
+
 // These are for proved.stet, which can't look inside a tree.
 
 internal proof fn items_have_values<T: Owned>(tree: Tree<T>, list: ListId, item: ItemId) {
