@@ -22,7 +22,7 @@ pub type Effect = unchanged | edited(Edit) | orphaned(ItemId)
 
 pub type Layer<T: Owned> { pub readonly order: Order, pub readonly changes: Map<ItemId, Change<T>> }
 
-pub fn Layer.new(parent_size: Int, take parent: ProofOnly<List<ItemId>>) -> Layer<T> {
+internal fn Layer.new(parent_size: Int, take parent: ProofOnly<List<ItemId>>) -> Layer<T> {
   proved require parent.size == parent_size and has_no_repeats(parent)
 
   claim result.order.parent == parent and result.order.items == parent
@@ -32,7 +32,7 @@ pub fn Layer.new(parent_size: Int, take parent: ProofOnly<List<ItemId>>) -> Laye
 }
 
 // Returns the value that this list gives an item, or none if it leaves that to its ancestors.
-pub fn Layer.value(self, item: ItemId) -> read T? {
+internal fn Layer.value(self, item: ItemId) -> read T? {
   match try @changes.get(item) {
     :added(value) | :replaced(value) | :orphaned(value) => value
     :removed => none
@@ -40,7 +40,7 @@ pub fn Layer.value(self, item: ItemId) -> read T? {
 }
 
 // Returns the parent's items that this list has in a place of its own.
-pub fn Layer.moved_items(self) -> List<ItemId> {
+internal fn Layer.moved_items(self) -> List<ItemId> {
   proved require @is_sound()
 
   claim every item: ItemId { result.has(item) == @moves(item) } by { inherited_items(@order, item) }
@@ -49,7 +49,7 @@ pub fn Layer.moved_items(self) -> List<ItemId> {
 }
 
 // Returns the position of an item that this list added, moved or has as an orphan.
-pub fn Layer.position_of_placed(self, item: ItemId) -> Int {
+internal fn Layer.position_of_placed(self, item: ItemId) -> Int {
   proved require @order.places(item)
 
   claim 0 <= result < @order.items.size
@@ -59,7 +59,7 @@ pub fn Layer.position_of_placed(self, item: ItemId) -> Int {
   @order.placed.find(item) else panic("an addition, a move or an orphan has a place of its own")
 }
 
-pub fn Layer.has_moved(self, item: ItemId) -> Bool {
+internal fn Layer.has_moved(self, item: ItemId) -> Bool {
   proved require @is_sound()
 
   claim result == @moves(item)
@@ -68,11 +68,11 @@ pub fn Layer.has_moved(self, item: ItemId) -> Bool {
   @order.skipped.find(item) is not none and not @has_removed(item)
 }
 
-pub fn Layer.has_removed(self, item: ItemId) -> Bool { @changes.get(item) is some(:removed) }
+internal fn Layer.has_removed(self, item: ItemId) -> Bool { @changes.get(item) is some(:removed) }
 
 // Inserts an item that this list doesn't have. The parent only has it if it's an orphan that was
 // promoted to the list that had removed its original.
-pub fn Layer.insert(edit self, at: Int, item: ItemId, take value: T) -> Edit {
+internal fn Layer.insert(edit self, at: Int, item: ItemId, take value: T) -> Edit {
   proved require @is_sound() and can_edit(@order.items, :inserted(at, item))
 
   claim result == :inserted(at, item) and @has_made(old self, result, item)
@@ -85,7 +85,7 @@ pub fn Layer.insert(edit self, at: Int, item: ItemId, take value: T) -> Edit {
 }
 
 // Gives an item of this list a new value. An addition or an orphan is still one afterward.
-pub fn Layer.replace(edit self, item: ItemId, take value: T) {
+internal fn Layer.replace(edit self, item: ItemId, take value: T) {
   proved require @is_sound() and @has(item)
 
   claim identical(@order, old @order) and @has_changed_only(old self, item)
@@ -102,7 +102,7 @@ pub fn Layer.replace(edit self, item: ItemId, take value: T) {
 
 // Removes the item at a position. A removal that's an override is remembered, so that the item
 // stays out of this list if the parent removes it too and then brings it back.
-pub fn Layer.remove(edit self, at: Int, item: ItemId, is_override: Bool) -> Edit {
+internal fn Layer.remove(edit self, at: Int, item: ItemId, is_override: Bool) -> Edit {
   proved require @is_sound() and can_edit(@order.items, :removed(at, item))
   proved require is_override or not @order.parent.has(item)
 
@@ -114,7 +114,7 @@ pub fn Layer.remove(edit self, at: Int, item: ItemId, is_override: Bool) -> Edit
   :removed(at, item)
 }
 
-pub fn Layer.move(edit self, from: Int, to: Int, item: ItemId) -> Edit {
+internal fn Layer.move(edit self, from: Int, to: Int, item: ItemId) -> Edit {
   proved require @is_sound() and can_edit(@order.items, :removed(from, item))
   proved require 0 <= to < @order.items.size
 
@@ -126,7 +126,7 @@ pub fn Layer.move(edit self, from: Int, to: Int, item: ItemId) -> Edit {
   :swapped(Swap.of_move(from, to))
 }
 
-pub fn Layer.revert_replacement(edit self, item: ItemId) {
+internal fn Layer.revert_replacement(edit self, item: ItemId) {
   proved require @is_sound() and @changes.get(item) is some(:replaced(_))
 
   claim identical(@order, old @order) and @has_changed_only(old self, item)
@@ -136,7 +136,7 @@ pub fn Layer.revert_replacement(edit self, item: ItemId) {
 }
 
 // Returns none if the item doesn't come back yet, because the parent doesn't have it either.
-pub fn Layer.revert_removal(edit self, item: ItemId) -> Edit? {
+internal fn Layer.revert_removal(edit self, item: ItemId) -> Edit? {
   proved require @is_sound() and @has_removed(item)
 
   claim if result is some(insertion) {
@@ -153,7 +153,7 @@ pub fn Layer.revert_removal(edit self, item: ItemId) -> Edit? {
   :inserted(try @order.restore(item), item)
 }
 
-pub fn Layer.revert_move(edit self, item: ItemId) -> Edit {
+internal fn Layer.revert_move(edit self, item: ItemId) -> Edit {
   proved require @is_sound() and @moves(item)
 
   claim result is :swapped(_) and @has_made(old self, result, item)
@@ -168,7 +168,7 @@ pub fn Layer.revert_move(edit self, item: ItemId) -> Edit {
 }
 
 // Turns an orphan into an addition.
-pub fn Layer.keep(edit self, item: ItemId) {
+internal fn Layer.keep(edit self, item: ItemId) {
   proved require @is_sound() and @is_orphan(item)
 
   claim identical(@order, old @order) and @has_changed_only(old self, item)
@@ -178,7 +178,7 @@ pub fn Layer.keep(edit self, item: ItemId) {
 }
 
 // Stops counting an item as moved, if it's where the parent now has it.
-pub fn Layer.settle(edit self, item: ItemId) {
+internal fn Layer.settle(edit self, item: ItemId) {
   proved require @is_sound() and @order.places(item)
 
   claim @order.items == old @order.items and @has_changed_only(old self, item)
@@ -189,7 +189,7 @@ pub fn Layer.settle(edit self, item: ItemId) {
 }
 
 // Records the removal of an item that the parent doesn't have at present.
-pub fn Layer.remember_removal(edit self, item: ItemId) {
+internal fn Layer.remember_removal(edit self, item: ItemId) {
   proved require @is_sound() and not @has(item)
 
   claim identical(@order, old @order) and @has_changed_only(old self, item) and @has_removed(item)
@@ -198,7 +198,7 @@ pub fn Layer.remember_removal(edit self, item: ItemId) {
 }
 
 // Forgets the removal of an item that the parent doesn't have at present.
-pub fn Layer.forget_removal(edit self, item: ItemId) {
+internal fn Layer.forget_removal(edit self, item: ItemId) {
   claim identical(@order, old @order) and same_changes_but(old @changes, @changes, item)
   claim identical(@value(item), (old self).value(item)) and not @has_removed(item)
   claim (old self).has_removed(item) or identical(self, old self)
@@ -206,7 +206,7 @@ pub fn Layer.forget_removal(edit self, item: ItemId) {
   if @has_removed(item) { _ = @changes.swap_remove(item) }
 }
 
-pub fn Layer.follow(edit self, parent_edit: Edit) -> Effect {
+internal fn Layer.follow(edit self, parent_edit: Edit) -> Effect {
   proved require @can_follow(parent_edit)
 
   claim @has_followed(old self, parent_edit) and @is_told_by(old self, result)
@@ -272,7 +272,7 @@ fn Layer.follow_removal(edit self, parent_at: Int, item: ItemId) -> Effect {
 }
 
 // Forgets what this list has done to an item, and returns the value that it gave it.
-pub fn Layer.take_value(edit self, item: ItemId) -> T? {
+internal fn Layer.take_value(edit self, item: ItemId) -> T? {
   claim identical(@order, old @order) and same_changes_but(old @changes, @changes, item)
   claim identical(result, (old self).value(item)) and not @changes.has(item)
 

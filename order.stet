@@ -44,7 +44,7 @@ pub type Edit = inserted(Int, ItemId) | removed(Int, ItemId) | swapped(Swap)
 pub data Swap { start: Int, middle: Int, end: Int }
 
 // Returns the swap that moves one item.
-pub fn Swap.of_move(from: Int, to: Int) -> Swap {
+internal fn Swap.of_move(from: Int, to: Int) -> Swap {
   if from < to {
     Swap { start: from, middle: from + 1, end: to + 1 }
   } else {
@@ -52,7 +52,7 @@ pub fn Swap.of_move(from: Int, to: Int) -> Swap {
   }
 }
 
-pub fn Order.new(parent_size: Int, take parent: ProofOnly<List<ItemId>>) -> Order {
+internal fn Order.new(parent_size: Int, take parent: ProofOnly<List<ItemId>>) -> Order {
   proved require parent.size == parent_size and has_no_repeats(parent)
 
   claim result.parent == parent and result.items == parent
@@ -62,13 +62,13 @@ pub fn Order.new(parent_size: Int, take parent: ProofOnly<List<ItemId>>) -> Orde
   Order { skipped: blank, placed: blank, parent, items: parent }
 }
 
-pub fn Order.size(self) -> Int {
+internal fn Order.size(self) -> Int {
   claim result == @items.size
 
   @placed.size
 }
 
-pub fn Order.source(self, at: Int) -> Source {
+internal fn Order.source(self, at: Int) -> Source {
   proved require 0 <= at < @items.size
 
   claim match result {
@@ -82,7 +82,7 @@ pub fn Order.source(self, at: Int) -> Source {
 }
 
 // Returns the position here of the item at a position of the parent, or none if it's skipped.
-pub fn Order.inherited_position(self, parent_at: Int) -> Int? {
+internal fn Order.inherited_position(self, parent_at: Int) -> Int? {
   proved require 0 <= parent_at < @parent.size
 
   claim if result is some(at) {
@@ -96,7 +96,7 @@ pub fn Order.inherited_position(self, parent_at: Int) -> Int? {
 
 // Returns the parent's position just after the item that a position here is attached to, or 0 if
 // it's attached to the front.
-pub fn Order.after_anchor(self, at: Int) -> Int {
+internal fn Order.after_anchor(self, at: Int) -> Int {
   proved require 0 <= at < @items.size
 
   claim 0 <= result <= @parent.size and @skipped.blanks(result) == @placed.blanks(at)
@@ -106,7 +106,7 @@ pub fn Order.after_anchor(self, at: Int) -> Int {
 }
 
 // Inserts an item that the list doesn't have.
-pub fn Order.place(edit self, at: Int, item: ItemId) {
+internal fn Order.place(edit self, at: Int, item: ItemId) {
   proved require can_edit(@items, :inserted(at, item))
 
   claim @items == inserted(old @items, at, item) and @parent == old @parent
@@ -119,7 +119,7 @@ pub fn Order.place(edit self, at: Int, item: ItemId) {
 
 // If a placed item is somewhere that it could be without a move, then that's no difference from the
 // parent, so it's inherited instead. The list reads as it did.
-pub fn Order.settle(edit self, at: Int, item: ItemId) {
+internal fn Order.settle(edit self, at: Int, item: ItemId) {
   proved require @placed.cell(at) == item
 
   claim @items == old @items and @parent == old @parent
@@ -135,7 +135,7 @@ pub fn Order.settle(edit self, at: Int, item: ItemId) {
 
 // Takes out the item at a position. Whatever was attached to it is then attached to the nearest
 // earlier item, or to the front.
-pub fn Order.remove(edit self, at: Int, item: ItemId) {
+internal fn Order.remove(edit self, at: Int, item: ItemId) {
   proved require can_edit(@items, :removed(at, item))
 
   claim @items == removed(old @items, at) and @parent == old @parent
@@ -148,7 +148,7 @@ pub fn Order.remove(edit self, at: Int, item: ItemId) {
 
 // Inherits the item that the parent inserted, and returns its position here. It goes after whatever
 // is attached to the item before it.
-pub fn Order.inherit(edit self, parent_at: Int, item: ItemId) -> Int {
+internal fn Order.inherit(edit self, parent_at: Int, item: ItemId) -> Int {
   proved require can_edit(@parent, :inserted(parent_at, item)) and not @items.has(item)
 
   claim @parent == inserted(old @parent, parent_at, item)
@@ -165,7 +165,7 @@ pub fn Order.inherit(edit self, parent_at: Int, item: ItemId) -> Int {
 }
 
 // Skips the item that the parent inserted, so that this list reads as it did.
-pub fn Order.skip(edit self, parent_at: Int, item: ItemId) {
+internal fn Order.skip(edit self, parent_at: Int, item: ItemId) {
   proved require can_edit(@parent, :inserted(parent_at, item))
 
   claim @parent == inserted(old @parent, parent_at, item) and @items == old @items
@@ -178,7 +178,7 @@ pub fn Order.skip(edit self, parent_at: Int, item: ItemId) {
 }
 
 // Inherits a skipped item again, and returns its position here. Returns none if it wasn't skipped.
-pub fn Order.restore(edit self, item: ItemId) -> Int? {
+internal fn Order.restore(edit self, item: ItemId) -> Int? {
   proved require not @items.has(item)
 
   claim @parent == old @parent and (result is not none) == @parent.has(item)
@@ -199,7 +199,7 @@ pub fn Order.restore(edit self, item: ItemId) -> Int? {
 
 // Takes over the item that the parent removed, so that this list reads as it did. Returns the
 // item's position here, or none if this list doesn't have it.
-pub fn Order.take_over(edit self, parent_at: Int, item: ItemId) -> Int? {
+internal fn Order.take_over(edit self, parent_at: Int, item: ItemId) -> Int? {
   proved require can_edit(@parent, :removed(parent_at, item))
 
   claim @parent == removed(old @parent, parent_at) and @items == old @items
@@ -222,7 +222,7 @@ pub fn Order.take_over(edit self, parent_at: Int, item: ItemId) -> Int? {
 
 // Follows a swap in the parent, and returns the swap that it makes here. Each inherited item brings
 // whatever is attached to it.
-pub fn Order.follow_swap(edit self, swap: Swap) -> Swap {
+internal fn Order.follow_swap(edit self, swap: Swap) -> Swap {
   proved require can_edit(@parent, :swapped(swap))
 
   claim @parent == swapped(old @parent, swap)

@@ -10,7 +10,7 @@ pub type Sparse { pub readonly size: Int, pub readonly marks: List<Mark> }
   claim @marks.size <= @size and is_in_order(@marks)
   claim every i, mark in @marks { i <= mark.at <= @size - @marks.size + i }
 
-pub fn Sparse.blank(size: Int) -> Sparse {
+internal fn Sparse.blank(size: Int) -> Sparse {
   require size >= 0
 
   claim result.size == size and result.marks.is_empty()
@@ -19,7 +19,7 @@ pub fn Sparse.blank(size: Int) -> Sparse {
 }
 
 // Returns the item that a cell is marked with, or none if it's blank.
-pub fn Sparse.get(self, at: Int) -> ItemId? {
+internal fn Sparse.get(self, at: Int) -> ItemId? {
   claim result == @cell(at)
 
   mark = try @marks.get(@marks_before(at))
@@ -27,7 +27,7 @@ pub fn Sparse.get(self, at: Int) -> ItemId? {
 }
 
 // Returns the position of a cell that's marked with the item.
-pub fn Sparse.find(self, item: ItemId) -> Int? {
+internal fn Sparse.find(self, item: ItemId) -> Int? {
   claim if result is some(at) { 0 <= at < @size and @cell(at) == item }
   claim if result is none {
     every at: Int { @cell(at) != item }
@@ -37,14 +37,14 @@ pub fn Sparse.find(self, item: ItemId) -> Int? {
 }
 
 // Returns the items that cells are marked with.
-pub fn Sparse.items(self) -> List<ItemId> {
+internal fn Sparse.items(self) -> List<ItemId> {
   claim every item: ItemId { result.has(item) == @has(item) }
 
   prove every mark in @marks { @cell(mark.at) == mark.item }
   @marks.map(mark => mark.item)
 }
 
-pub fn Sparse.blanks_before(self, at: Int) -> Int {
+internal fn Sparse.blanks_before(self, at: Int) -> Int {
   claim result == @blanks(at)
 
   at - @marks_before(at)
@@ -52,7 +52,7 @@ pub fn Sparse.blanks_before(self, at: Int) -> Int {
 
 // Returns the position of the blank cell that has `count` others before it. If that's all of them,
 // it returns the size.
-pub fn Sparse.after_blanks(self, count: Int) -> Int {
+internal fn Sparse.after_blanks(self, count: Int) -> Int {
   proved require 0 <= count <= @blanks(@size)
 
   claim @blanks(result) == count and @cell(result) is none and 0 <= result <= @size
@@ -70,7 +70,7 @@ pub fn Sparse.after_blanks(self, count: Int) -> Int {
   count + low
 }
 
-pub fn Sparse.insert(edit self, at: Int, cell: ItemId?) {
+internal fn Sparse.insert(edit self, at: Int, cell: ItemId?) {
   require 0 <= at <= @size
 
   claim @size == old @size + 1 and @cell(at) == cell
@@ -93,7 +93,7 @@ pub fn Sparse.insert(edit self, at: Int, cell: ItemId?) {
   @size = one_more(@size)
 }
 
-pub fn Sparse.set(edit self, at: Int, cell: ItemId?) {
+internal fn Sparse.set(edit self, at: Int, cell: ItemId?) {
   require 0 <= at < @size
 
   claim @size == old @size
@@ -112,7 +112,7 @@ pub fn Sparse.set(edit self, at: Int, cell: ItemId?) {
   if cell is some(item) { @marks.insert(index, Mark { at, item }) }
 }
 
-pub fn Sparse.remove(edit self, at: Int) {
+internal fn Sparse.remove(edit self, at: Int) {
   require 0 <= at < @size
 
   claim @size == old @size - 1
@@ -136,7 +136,7 @@ pub fn Sparse.remove(edit self, at: Int) {
 }
 
 // Swaps the cells in start..middle with those in middle..end.
-pub fn Sparse.swap(edit self, start: Int, middle: Int, end: Int) {
+internal fn Sparse.swap(edit self, start: Int, middle: Int, end: Int) {
   require 0 <= start <= middle <= end <= @size
 
   claim @size == old @size
@@ -161,7 +161,7 @@ pub fn Sparse.swap(edit self, start: Int, middle: Int, end: Int) {
 }
 
 // This has a function of its own so that claims can allow just this overflow.
-pub fn one_more(count: Int) -> Int { count + 1 }
+internal fn one_more(count: Int) -> Int { count + 1 }
 
 fn Sparse.marks_before(self, at: Int) -> Int {
   claim result == rank(@marks, at)
