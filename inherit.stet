@@ -59,8 +59,9 @@ Refusal is Shown {
 pub type Tree<T: Owned> { shape: Shape, layers: List<Layer<T>>, items_made: Int }
   // Every list's overrides are differences from what its parent has now.
   claim is_in_step(@shape, @layers)
-  // The ids that are still to be given out are in no list.
+  // The ids that are still to be given out are in no list, and none is given out twice.
   claim every item: ItemId { Int(item) < @items_made or is_unused(@layers, item) }
+  claim every pub method { @items_made >= old @items_made }
   // A call that's refused changes nothing.
   claim every pub method {
     if fails { identical(self, old self) }

@@ -103,7 +103,8 @@ spec fn touched_by(override: Override) -> ItemId? {
 
 // Whether this is `before` with a new item at a position of a list.
 spec fn Tree.has_inserted(self, before: Tree<T>, list: ListId, at: Int, item: ItemId) -> Bool {
-  is_unused(before.layers, item)
+  before.items_made <= Int(item) < @items_made
+    and is_unused(before.layers, item)
     and @items(list) == inserted(before.items(list), at, item)
     and @is_edit_of(before, list, item, item)
     and reports(before.layers, @layers, [])

@@ -50,7 +50,10 @@ fn compare_list(world: World, model: Model, list: ListId) {
     expect world.tree.origin(list, at) == model.origin(list, item)
   }
 
-  expect Set.of(world.tree.overrides(list)) == model.overrides(list)
+  overrides = world.tree.overrides(list)
+  expected = model.overrides(list)
+  expect Set.of(overrides) == expected and overrides.size == expected.size
+  expect overrides.map(override => override.item).is_sorted()
 }
 
 fn item_at(world: World, list: ListId, at: Int) -> ItemId {

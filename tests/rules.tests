@@ -20,6 +20,9 @@ fn check_history(steps: [Step]) {
     reported = world.apply(edited, action)
     check_edited_list(before.tree, world.tree, edited, action)
     expect reported == world.tree.orphans().filter(orphan => not before.tree.has_override(orphan))
+    expect world.tree.orphans() == world.lists.flat_map(
+      list => world.tree.overrides(list).filter(override => override.kind == :orphan)
+    )
 
     // A promotion is an edit of the parent.
     top = if action is :promote(_) { parent_of(world.tree, edited) } else { edited }
