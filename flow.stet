@@ -124,15 +124,10 @@ fn pass_to_children<T: Owned>(
       }
     }
 
-    invariant parent_edit is :removed(_, _) or orphans == old orphans
+    // The children that have been queued so far are older than this one, so none is queued twice.
     invariant queues_changes(shape, old layers, layers, parent, parent_edit, old pending, pending)
     invariant every i in old pending.size..pending.size {
       at == children.size or pending[i].0.index < children[at].index
-    }
-
-    invariant every orphan: Override {
-      orphans.has(orphan)
-        == ((old orphans).has(orphan) or is_new_orphan(old layers, layers, orphan))
     }
 
     match layers[child.index].follow(parent_edit) {

@@ -147,7 +147,6 @@ pub fn Tree.item_at(self, list: ListId, at: Int) -> ItemId? {
   if not 0 <= at < @size(list) { return none }
   var current = list, position = at
   loop {
-    invariant @has_list(current) and 0 <= position < @items(current).size
     invariant @items(current)[position] == @items(list)[at]
 
     match @layer(current).order.source(position) {

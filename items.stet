@@ -110,8 +110,5 @@ pub proof fn move_keeps_others(items: [ItemId], from: Int, to: Int) {
 
   item = items[from]
   rest = removed(items, from)
-  unfold removed(items, from)
-  unfold inserted(rest, to, item)
   prove same_but(items, rest, item)
-  prove same_but(rest, inserted(rest, to, item), item)
 }

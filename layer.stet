@@ -218,6 +218,9 @@ internal fn Layer.follow(edit self, parent_edit: Edit) -> Effect {
     :removed(parent_at, item) => @follow_removal(parent_at, item)
     :swapped(swap) => {
       change = Edit.swapped(@order.follow_swap(swap))
+
+      // The swap only cuts the list just before an inherited item, so additions go with their
+      // anchors.
       proof attached_if_not_split(old @order, change)
       :edited(change)
     }

@@ -178,10 +178,8 @@ pub fn survivors_keep_their_order(
 
   gone = tree.item_at(list, at) else return true
   before = items_in(tree, mine)
-  proof others_keep_their_order(tree.items(list), :removed(at, gone))
   _ = tree.remove(list, at) catch _ { return false }
   prove same_but(before, tree.items(mine), gone)
-  proof unfold same_but(before, tree.items(mine), gone)
   items_in(tree, mine).filter(item => item != gone) == before.filter(item => item != gone)
 }
 
@@ -260,7 +258,7 @@ fn make_unless_aimed_at(
 fn make_unless_it_edits(edit tree: Tree<Int>, list: ListId, call: Call, mine: ListId) -> Bool {
   proved require tree.has_list(mine)
 
-  claim if result { tree.stays_attached(old tree, mine) } by { cases call }
+  claim if result { tree.stays_attached(old tree, mine) }
 
   if list == mine or (call is :promote(_, _) and tree.parent(list) == mine) { return false }
   _ = make(edit tree, list, call) catch _ { return false }

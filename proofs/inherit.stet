@@ -9,8 +9,6 @@ proof fn has_a_value<T: Owned>(shape: Shape, layers: [Layer<T>], list: ListId, i
   claim if items_of(layers, list).has(item) { value_in(shape, layers, list, item) is not none }
   claim if layers[list.index].order.parent.has(item) { is_above(shape, layers, list, item) }
 
-  prove layers[list.index].accounts_for(item)
-
   if shape.parent_of(list) is some(parent) { has_a_value(shape, layers, parent, item) }
 }
 
@@ -222,11 +220,6 @@ proof fn nothing_to_pass_down<T: Owned>(
   claim after.is_edit_of(before, top, item, item)
 
   values_stay(after.shape, before.layers, after.layers, top, item)
-  prove every list: ListId {
-    if after.has_list(list) and list != top { after.spares(before, top, list, item) }
-  } by {
-    unchanged_keeps_own_work(after.layers[list.index], item)
-  }
 }
 
 proof fn loses_just_a_removal<T: Owned>(before: Tree<T>, after: Tree<T>, removal: Override) {

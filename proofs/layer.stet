@@ -19,8 +19,6 @@ pub proof fn no_changes_equals_parent<T: Owned>(layer: Layer<T>) {
 
 pub proof fn unchanged_keeps_own_work<T: Owned>(layer: Layer<T>, touched: ItemId?) {
   claim if layer.is_sound() { layer.keeps_own_work(layer, touched) }
-
-  attached_if_unchanged(layer.order)
 }
 
 // A list stores only its differences: each mark in its two rows belongs to an override, and no item
@@ -40,5 +38,4 @@ pub proof fn stores_only_differences<T: Owned>(layer: Layer<T>, at: Int, other_a
   }
 
   if skipped.cell(at) is some(item) { inherited_items(layer.order, item) }
-  if placed.cell(at) is some(item) { inherited_items(layer.order, item) }
 }

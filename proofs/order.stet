@@ -23,8 +23,6 @@ pub proof fn attached_if_unchanged(order: Order) { claim order.stays_attached_in
 pub proof fn attached_if_not_split(order: Order, change: Edit) {
   claim if can_edit(order.items, change) and not order.is_split_by(change) {
     order.stays_attached_in(edited(order.items, change))
-  } by {
-    cases change
   }
 }
 
@@ -42,8 +40,6 @@ pub proof fn inherited_position(order: Order, parent_at: Int, at: Int) {
   require not order.places(order.items[at])
 
   claim order.inherits(parent_at, at)
-
-  prove order.placed.cell(at) is none
 
   blank_exists(order.skipped, order.placed.blanks(at), order.skipped.size)
 }
