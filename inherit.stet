@@ -147,6 +147,8 @@ pub fn Tree.item_at(self, list: ListId, at: Int) -> ItemId? {
   if not 0 <= at < @size(list) { return none }
   var current = list, position = at
   loop {
+    // This is why the walk never passes the base.
+    invariant @has_list(current) and 0 <= position < @items(current).size
     invariant @items(current)[position] == @items(list)[at]
 
     match @layer(current).order.source(position) {
@@ -166,7 +168,7 @@ pub fn Tree.value_of(self, list: ListId, item: ItemId) -> read T? {
   var current = list
   loop {
     invariant identical(@value(current, item), @value(list, item))
-    invariant current == list or @has_list(list)
+    invariant @has_list(current) == @has_list(list)
 
     if @layer(current).value(item) is some(value) { return value }
     current = try @parent(current)
@@ -181,7 +183,7 @@ pub fn Tree.position_of(self, list: ListId, item: ItemId) -> Int? {
   // This goes up to the list that placed the item, and then carries its position back down.
   var current = list, below = List<ListId>()
   loop {
-    invariant @is_way_up(list, below, current, item)
+    invariant @is_way_up(list, below, current, item) and @has_list(current) == @has_list(list)
 
     proof inherited_items(@layer(current).order, item)
     proof passed_over(self, list, below, current, item, below.size)

@@ -183,7 +183,7 @@ pub fn survivors_keep_their_order(
   items_in(tree, mine).filter(item => item != gone) == before.filter(item => item != gone)
 }
 
-// A call only panics if it's given another tree's ListId, or a count of items passes 2^63.
+// An edit can only panic where it checks that a ListId is the tree's, or if a count reaches 2^63.
 pub fn edits_never_panic(edit tree: Tree<Int>, list: ListId, call: Call) {
   claim never panics except [Shape.index_of, one_more]
 
@@ -198,7 +198,9 @@ pub fn making_lists_never_panics(edit tree: Tree<Int>, list: ListId, take values
 }
 
 pub fn reads_never_panic(tree: Tree<Int>, list: ListId, at: Int, override: Override) {
-  claim never panics except [Shape.index_of]
+  proved require tree.has_list(list) and tree.has_list(override.list)
+
+  claim never panics
 
   _ = (tree.parent(list), tree.children(list), tree.size(list), tree.values(list))
   _ = (tree.get(list, at), tree.item_at(list, at), tree.origin(list, at))
