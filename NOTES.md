@@ -13,6 +13,8 @@
 5. A replacement of mine whose original disappears is reported, and never silently lost.
 6. Promoting an override never changes how my list reads.
 7. A derived list stores only its differences from its parent.
+8. A call that's refused changes nothing.
+9. My removals and moves outlast my ancestors' edits, for as long as the rules below say.
 
 ## Other rules
 - A moved item and an orphan are attached to the item before them, as an addition is.

@@ -63,16 +63,32 @@ NOTES.md has the finer points.
 
 ## Speed
 
-`get` makes a few binary searches and a hash lookup for each level above the list. An edit takes time in proportion to the list's own overrides (or the base's items), plus the lists below it and their overrides. With a million items and three levels, bench/main.stet measured under 2 µs for a `get`. An edit of the base took under 1 ms, both there and with 10,000 branches of 1,000 items.
+`get` makes a few binary searches and a hash lookup for each level above the list. An edit takes time in proportion to the list's own overrides (or the base's items), plus the lists below it and their overrides. With a million items and three levels, bench/main.stet measured under 2 µs for a `get`. An edit of the base took about 1 ms, both there and with 10,000 branches of 1,000 items.
 
 ## What's proved
 
-These hold for one list and its parent, of any size and with any overrides (proved.stet):
+These hold for every tree that the calls can build, of any size and depth. proved.stet states the main ones by the public calls alone, and the rest are claims on the methods, in the terms of rules.stet.
 
-- A new list has its parent's items in its parent's order, and so does any list with nothing added, removed or moved.
-- A list's own insertion, removal or move changes its order exactly as it would an ordinary list's.
-- An item that the parent inserts appears in the list, unless the list removed it or has it already. Neither that nor a move in the parent parts an addition from the item before it.
-- When the parent removes an item, the list's other items keep their order, and its additions stay attached. If the list had replaced the item, it stays where it is and is marked and reported as an orphan. Otherwise it goes. This assumes that the parent has the item only once, which is only tested.
-- No insertion, removal or move in the parent changes or drops a value that the list added or replaced.
+- **A list without overrides equals its parent,** in its items, their order and their values.
+- **A list reads and edits as an ordinary one.** `insert`, `push`, `remove`, `replace` and `move` do just what they would to a `List`, and change no other item's value in any list. A list that isn't the edited one or below it doesn't change. No list has an item twice, and no id is given out twice.
+- **Edits flow down.** A new item appears in every list below. An item that a list hasn't added, removed or replaced is there just when its parent has it, with the parent's value. The parent's items that it hasn't moved come in the parent's order.
+- **Additions stay attached.** Whatever another list does, an addition comes just after the same item, or stays at the front, unless that item has gone. After a `remove` in any list, every list's other items keep their order, so the addition then follows the nearest earlier survivor. A promotion counts as an edit of the parent too.
+- **A list's own work is never lost.** A value that it added or replaced stays in it, and an item that it removed stays out, until a call edits that item in that list, or promotes a child's override of it. The removal lasts while any ancestor has the item, and no ancestor's edit ends a move while the parent has the item.
+- **Every orphan is reported.** If a replacement's original disappears, the call that caused it returns the orphan. `remove`, `revert` and `promote` return just the new orphans, and the other calls make none. `orphans()` has every orphan, which stays one until a call edits or promotes that item there, or its original comes back.
+- **Promoting an override never changes how the list reads,** and nor does `keep`. `promote` and `revert` drop that override and no other of the list's, and `revert` leaves the list's other items in their order.
+- **A call that's refused changes nothing,** and a call is refused just when its position or its override is bad.
+- **The reads are right.** `size`, `get`, `values`, `item_at`, `position_of`, `value_of`, `origin`, `overrides` and `has_override` all agree with the lists described above.
+- **Only differences are stored.** All that a derived list keeps about an item belongs to one of its overrides.
+- **No read of a tree's own lists panics.** An edit can only panic at one of two run-time checks: that a `ListId` is in the tree, and that a count of items stays below 2^63.
 
-The proofs are checked for lists of Int. The rest is only tested: carrying edits and reports through the whole tree, looking up items and values through the ancestors, `replace`, `origin`, `overrides`, `revert`, `promote`, `keep`, and that only differences are stored. Besides examples, the tests run generated histories, and after each step check the rules in NOTES.md and compare every list with a plain model. That a position or a lookup inside the package is valid is checked at run time.
+The proofs are checked for lists of Int, and for the calls that the demo makes, of Text. They don't cover running out of memory, or show that a call ends.
+
+These are only tested:
+
+- Just where a promoted or reverted item ends up among the additions and moved items beside it, and that the lists below a promoting list also read as they did.
+- That an item which is moved back to its place follows the parent again.
+- That a removal is forgotten once no ancestor has the item, and is remembered when a list removes an item that only a higher ancestor still has.
+- That an edit of a tree's own list passes the check of its `ListId`.
+- Which `Refusal` a bad call gets, and that `overrides` and `orphans` come in order, with no repeats.
+
+Besides examples, the tests run generated histories. After each step they check the rules in NOTES.md, compare every list with a plain model, and make every kind of bad call. The speeds above are only measured.
