@@ -30,9 +30,13 @@ fn check_history(steps: [Step]) {
       check_list(world.tree, list)
       if list == edited or list == top { continue }
       check_own_work_is_kept(before.tree, world.tree, list)
-      if is_below(world.tree, list, top) {
+
+      // A list that promotes an override reads as it did, and so do the lists below it.
+      is_shielded = action is :promote(_) and is_below(world.tree, list, edited)
+      if is_below(world.tree, list, top) and not is_shielded {
         check_order_is_kept(items(before.tree, list), items(world.tree, list), action)
       } else {
+        expect items(world.tree, list) == items(before.tree, list)
         expect world.tree.values(list) == before.tree.values(list)
       }
     }
