@@ -75,7 +75,7 @@ These hold for every tree that the calls can build, of any size and depth. prove
 - **Additions stay attached.** Whatever another list does, an addition comes just after the same item, or stays at the front, unless that item has gone. After a `remove` in any list, every list's other items keep their order, so the addition then follows the nearest earlier survivor. A promotion counts as an edit of the parent too.
 - **A list's own work is never lost.** A value that it added or replaced stays in it, and an item that it removed stays out, until a call edits that item in that list, or promotes a child's override of it. The removal lasts while any ancestor has the item, and no ancestor's edit ends a move while the parent has the item.
 - **Every orphan is reported.** If a replacement's original disappears, the call that caused it returns the orphan. `remove`, `revert` and `promote` return just the new orphans, and the other calls make none. `orphans()` has every orphan, which stays one until a call edits or promotes that item there, or its original comes back.
-- **Promoting an override never changes how the list reads,** and nor does `keep`. `promote` and `revert` drop that override and no other of the list's, and `revert` leaves the list's other items in their order.
+- **Promoting an override never changes how the list reads,** and nor does `keep`. `promote` and `revert` drop that override and no other of the list's, and `revert` leaves the list's other items in their order. Doing either to a move changes no value in any list, and doing it to a replacement changes no list's order.
 - **A call that's refused changes nothing,** and a call is refused just when its position or its override is bad.
 - **The reads are right.** `size`, `get`, `values`, `item_at`, `position_of`, `value_of`, `origin`, `overrides` and `has_override` all agree with the lists described above.
 - **Only differences are stored.** All that a derived list keeps about an item belongs to one of its overrides.

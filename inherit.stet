@@ -291,6 +291,8 @@ pub fn Tree.revert(edit self, override: Override) -> List<Override> fails Refusa
       and reports(old @layers, @layers, result)
   }
 
+  claim @keeps_to_its_kind(old self, override.kind)
+
   if not @has_override(override) { fail :no_such_override }
   Override { list, item, kind } = override
   match kind {
@@ -313,6 +315,7 @@ pub fn Tree.revert(edit self, override: Override) -> List<Override> fails Refusa
     :move => {
       swap = @layers[list.index].revert_move(item)
       pass_down(@shape, edit @layers, list, swap)
+      proof same_values(@shape, old @layers, @layers, item)
     }
   }
 
@@ -328,6 +331,8 @@ pub fn Tree.promote(edit self, override: Override) -> List<Override> fails Refus
   claim if succeeds {
     @has_promoted(old self, override) and reports(old @layers, @layers, result)
   }
+
+  claim @keeps_to_its_kind(old self, override.kind)
 
   if not @has_override(override) { fail :no_such_override }
   parent = @parent(override.list) else panic("the base has no overrides")
@@ -414,6 +419,7 @@ fn Tree.promote_replacement(edit self, override: Override, parent: ListId) {
   proved require override.kind is :replacement
 
   claim @has_promoted(old self, override) and reports(old @layers, @layers, [])
+  claim @keeps_to_its_kind(old self, :replacement)
 
   Override { list, item, .. } = override
   value = @layers[list.index].take_value(item) else panic("a replacement has a value")
@@ -430,6 +436,7 @@ fn Tree.promote_move(edit self, override: Override, parent: ListId) {
   proved require override.kind is :move
 
   claim @has_promoted(old self, override) and reports(old @layers, @layers, [])
+  claim @keeps_to_its_kind(old self, :move)
 
   Override { list, item, .. } = override
   order = @layer(list).order

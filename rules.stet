@@ -97,6 +97,16 @@ spec fn Tree.has_dropped(self, before: Tree<T>, dropped: Override) -> Bool {
   }
 }
 
+// Whether reverting or promoting an override has left alone what that kind isn't about, in every
+// list. An item can have both a replacement and a move, and neither may disturb the other.
+spec fn Tree.keeps_to_its_kind(self, before: Tree<T>, kind: Kind) -> Bool {
+  match kind {
+    :replacement => every list: ListId { @items(list) == before.items(list) }
+    :move => @keeps_values_of(before)
+    :addition | :removal | :orphan => true
+  }
+}
+
 spec fn touched_by(override: Override) -> ItemId? {
   if override.kind == :move { none } else { override.item }
 }
