@@ -79,9 +79,9 @@ These hold for every tree that the calls can build, of any size and depth. prove
 - **A call that's refused changes nothing,** and a call is refused just when its position or its override is bad.
 - **The reads are right.** `size`, `get`, `values`, `item_at`, `position_of`, `value_of`, `origin`, `overrides` and `has_override` all agree with the lists described above.
 - **Only differences are stored.** All that a derived list keeps about an item belongs to one of its overrides.
-- **No read of a tree's own lists panics.** An edit can only panic at one of two run-time checks: that a `ListId` is in the tree, and that a count of items stays below 2^63.
+- **Every call on a tree's own lists ends, and no read of them panics.** An edit can only panic at one of two run-time checks: that a `ListId` is in the tree, and that a count of items stays below 2^63.
 
-The proofs are checked for lists of Int, and for the calls that the demo makes, of Text. They don't cover running out of memory, or show that a call ends.
+The proofs are checked for lists of Int, and for the calls that the demo makes, of Text. They don't cover running out of memory, or say how long a call takes.
 
 These are only tested:
 

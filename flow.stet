@@ -36,6 +36,8 @@ fn pass_down<T: Owned>(
   // The lists whose children have followed them.
   spec var done = SpecSet<ListId>()
   while pending.pop() is some((parent, parent_edit)) {
+    decreases lists_left(done, shape.size())
+
     invariant layers.size == shape.size() and reports(old layers, layers, orphans)
     invariant first_edit is :removed(_, _) or orphans.is_empty()
     invariant has_each_list_once(pending)
@@ -73,6 +75,7 @@ fn pass_down<T: Owned>(
     }
 
     pass_to_children(shape, edit layers, parent, parent_edit, edit pending, edit orphans)
+    proof one_less_left(done, parent, shape.size())
     spec done = done.with_key(parent)
   }
 
@@ -149,7 +152,24 @@ fn forget_removals<T: Owned>(shape: Shape, edit layers: [Layer<T>], top: ListId,
   }
 
   var pending = copy shape.children(top)
+
+  // No list is visited twice, which is why the loop ends.
+  spec var done = SpecSet<ListId>().with_key(top)
   while pending.pop() is some(next) {
+    decreases lists_left(done, shape.size())
+
+    invariant every j in 0..pending.size {
+      every i in 0..j { pending[i] != pending[j] }
+    }
+
+    invariant every list in pending {
+      shape.has(list) and not done.has(list) and is_reached(shape, done, top, list)
+    }
+
+    invariant every list: ListId {
+      if done.has(list) { is_reached(shape, done, top, list) }
+    }
+
     invariant is_in_step(shape, layers)
     invariant every list: ListId {
       if shape.has(list) { has_tidied(shape, old layers, layers, top, item, list) }
@@ -158,6 +178,9 @@ fn forget_removals<T: Owned>(shape: Shape, edit layers: [Layer<T>], top: ListId,
     invariant every list in pending {
       shape.is_below(list, top) and not is_above(shape, old layers, list, item)
     }
+
+    proof one_less_left(done, next, shape.size())
+    spec done = done.with_key(next)
 
     // An orphan keeps the item alive for the lists below it.
     if layers[next.index].value(item) is not none { continue }
@@ -257,4 +280,14 @@ spec fn has_each_list_once(pending: [(ListId, Edit)]) -> Bool {
   every j in 0..pending.size {
     every i in 0..j { pending[i].0 != pending[j].0 }
   }
+}
+
+// How many of the first `count` lists aren't done.
+spec fn lists_left(done: SpecSet<ListId>, count: Size) -> Int {
+  decreases count
+
+  claim result >= 0
+
+  if count == 0 { return 0 }
+  lists_left(done, count - 1) + Int(not done.has(ListId.at(count - 1)))
 }

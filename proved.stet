@@ -183,15 +183,18 @@ pub fn survivors_keep_their_order(
   items_in(tree, mine).filter(item => item != gone) == before.filter(item => item != gone)
 }
 
-// An edit can only panic where it checks that a ListId is the tree's, or if a count reaches 2^63.
+// Every call ends. An edit can only panic where it checks that a ListId is the tree's, or if a
+// count reaches 2^63.
 pub fn edits_never_panic(edit tree: Tree<Int>, list: ListId, call: Call) {
   claim never panics except [Shape.index_of, one_more]
+  claim terminates
 
   _ = make(edit tree, list, call) catch _ { return }
 }
 
 pub fn making_lists_never_panics(edit tree: Tree<Int>, list: ListId, take values: List<Int>) {
   claim never panics except [Shape.index_of, one_more]
+  claim terminates
 
   _ = Tree.new(values)
   _ = tree.derive(list)
@@ -201,6 +204,7 @@ pub fn reads_never_panic(tree: Tree<Int>, list: ListId, at: Int, override: Overr
   proved require tree.has_list(list) and tree.has_list(override.list)
 
   claim never panics
+  claim terminates
 
   _ = (tree.parent(list), tree.children(list), tree.size(list), tree.values(list))
   _ = (tree.get(list, at), tree.item_at(list, at), tree.origin(list, at))

@@ -257,6 +257,15 @@ proof fn steps_up(shape: Shape, list: ListId, current: ListId) {
   if current != list and shape.parent_of(list) is some(above) { steps_up(shape, above, current) }
 }
 
+proof fn one_less_left(done: SpecSet<ListId>, list: ListId, count: Size) {
+  require not done.has(list)
+  decreases count
+
+  claim lists_left(done.with_key(list), count) == lists_left(done, count) - Int(list.index < count)
+
+  if count > 0 { one_less_left(done, list, count - 1) }
+}
+
 // These are for proved.stet, which can't look inside a tree.
 
 internal proof fn items_have_values<T: Owned>(tree: Tree<T>, list: ListId, item: ItemId) {
