@@ -51,7 +51,9 @@ demo/main.stet is a longer program, which also shows where each item came from.
 | `promote(override)` | Makes it in the parent instead. The list itself reads as it did. |
 | `orphans()`, `keep(orphan)` | Lists the tree's orphans, and accepts one as an addition. |
 
-An edit with a bad position, or of an override that no longer exists, fails with a `Refusal` and changes nothing. A list's or an item's id only means something in the tree that it came from.
+An edit with a bad position, or of an override that no longer exists, fails with a `Refusal` and changes nothing.
+
+A list's or an item's id only means something in the tree that it came from, and in copies that were made after it was given out. So if you undo by going back to a copy, drop the newer ids. In any other tree an id may name a different list or item, which isn't detected, and a `ListId` that names nothing there panics.
 
 ## How edits flow down
 

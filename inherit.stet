@@ -21,7 +21,8 @@ import ./sparse { one_more }
 // Names one item. It's the same in every list that has the item, and is never reused.
 pub type ItemId = item_id.ItemId
 
-// Names one list. Use it only with the tree that it came from, or a copy of that tree.
+// Names one list. Use it only with the tree that it came from, or a copy that was made after the
+// list was. In any other tree it may name a different list, and otherwise the call panics.
 pub type ListId = shape.ListId
 
 // The ways in which a list can differ from its parent. An orphan is a replacement whose original

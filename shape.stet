@@ -1,6 +1,7 @@
 // Which list of a tree is derived from which.
 
-// Names one list. Use it only with the tree that it came from, or a copy of that tree.
+// Names one list. Use it only with the tree that it came from, or a copy that was made after the
+// list was. In any other tree it may name a different list, and otherwise the call panics.
 pub type ListId { internal readonly index: Size }
 
 pub ListId is Equal
