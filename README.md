@@ -48,7 +48,7 @@ demo/main.stet is a longer program, which also shows where each item came from.
 | `origin(list, at)` | Says which lists added, replaced and moved an item. |
 | `overrides(list)`, `has_override(override)` | Gives a list's differences from its parent, each as `Override { list, item, kind }`. |
 | `revert(override)` | Drops an override. |
-| `promote(override)` | Makes it in the parent instead. The list itself reads as it did. |
+| `promote(override)` | Makes it in the parent instead, over any change that the parent has made to that item. The list itself reads as it did. |
 | `orphans()`, `keep(orphan)` | Lists the tree's orphans, and accepts one as an addition. |
 
 An edit with a bad position, or of an override that no longer exists, fails with a `Refusal` and changes nothing.

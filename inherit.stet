@@ -325,8 +325,9 @@ pub fn Tree.revert(edit self, override: Override) -> List<Override> fails Refusa
 }
 
 // Makes an override in the parent instead, from where it flows down to the parent's other lists.
-// This list reads as it did. An added or moved item goes just after the item that it's attached to.
-// If it's a removal, the orphans that this makes in other lists are returned.
+// This list reads as it did. An added or moved item goes just after the nearest earlier item that
+// this list inherits in place, or to the front. A replacement or a removal overwrites or drops the
+// parent's own value for the item. The orphans that a removal makes in other lists are returned.
 pub fn Tree.promote(edit self, override: Override) -> List<Override> fails Refusal {
   claim fails == not (old self).holds(override)
   claim if succeeds {

@@ -57,3 +57,10 @@ test "both ends of a move have to be in the list" {
   expect tree.move(branch, 0, at) fails :no_such_position(at)
   expect word(tree, branch) == "ab" and differences(tree, branch).is_empty()
 }
+
+test "a move stays an override when other moves happen to restore the parent's order" {
+  var (tree, company, _, branch) = three_levels("abc")
+  tree.move(branch, 0, 1)
+  tree.move(each(company, branch), 0, 1)
+  expect word(tree, branch) == word(tree, company) and differences(tree, branch) == [(:move, 'a')]
+}

@@ -71,3 +71,11 @@ test "the base's items aren't overrides" {
   item = tree.push(company, 'a')
   expect tree.revert(Override { list: company, item, kind: :addition }) fails :no_such_override
 }
+
+test "reverting a move takes just that item, and leaves its additions behind" {
+  var (tree, _, _, branch) = three_levels("abc")
+  tree.move(branch, 0, 2)
+  tree.push(branch, 'x')
+  _ = tree.revert(first_override(tree, branch, :move))
+  expect word(tree, branch) == "abcx"
+}
