@@ -65,7 +65,9 @@ NOTES.md has the finer points.
 
 ## Speed
 
-`get` makes a few binary searches and a hash lookup for each level above the list. An edit takes time in proportion to the list's own overrides (or the base's items), plus the lists below it and their overrides. With a million items and three levels, bench/main.stet measured under 2 µs for a `get`. An edit of the base took about 1 ms, both there and with 10,000 branches of 1,000 items.
+`get` makes a few binary searches and a hash lookup for each level above the list. `position_of` and `origin` search the overrides of the list and its ancestors one by one, and `position_of` searches the base's items too. An edit takes time in proportion to the list's depth and its own overrides (or the base's items), plus the lists below it and their overrides. With a million items and three levels, bench/main.stet measured under 2 µs for a `get`. An edit of the base took about 1 ms, both there and with 10,000 branches of 1,000 items.
+
+So a call for each override takes time in proportion to the square of their number. Reverting all of a list's overrides took 0.6 s for 37,500 of them, and 13 s for 150,000.
 
 ## What's proved
 
@@ -87,9 +89,9 @@ The proofs are checked for lists of Int, and for the calls that the demo makes, 
 
 These are only tested:
 
-- Just where a promoted or reverted item ends up among the additions and moved items beside it, and that the lists below a promoting list also read as they did.
+- Just where a promoted or reverted item ends up among the added, moved and removed items beside it, and that the lists below a promoting list also read as they did.
 - That an item which is moved back to its place follows the parent again.
-- That a removal is forgotten once no ancestor has the item, and is remembered when a list removes an item that only a higher ancestor still has.
+- That a removal is forgotten once no ancestor has the item, and is remembered when a list removes an item that only a higher ancestor still has, or has such a removal promoted to it.
 - That an edit of a tree's own list passes the check of its `ListId`.
 - Which `Refusal` a bad call gets, and that `overrides` and `orphans` come in order, with no repeats.
 
