@@ -29,3 +29,8 @@ pub fn first_override(tree: Tree<Char>, list: ListId, kind: Kind) -> Override {
   tree.overrides(list).first_where(override => override.kind == kind)
     else panic("there's no {kind}")
 }
+
+// Returns what each of these lists reads, with a space between them.
+pub fn words(tree: Tree<Char>, lists: [ListId]) -> Text {
+  lists.map(list => word(tree, list)).join(" ")
+}

@@ -1,0 +1,61 @@
+// Promotions of an item that the parent has an override of too.
+
+import inherit { ListId, Tree }
+
+import ./lists { differences, first_override, three_levels, words }
+
+// Returns a company's list a b c, its region, and the region's branch and shop.
+fn four_lists() -> (Tree<Char>, ListId, ListId, ListId, ListId) {
+  var (tree, company, region, branch) = three_levels("abc")
+  shop = tree.derive(region)
+  (tree, company, region, branch, shop)
+}
+
+test "a removal can't be promoted over the parent's orphan, until that's kept" {
+  var (tree, company, region, branch, shop) = four_lists()
+  lists = [company, region, branch, shop]
+  _ = tree.remove(branch, 1)
+  tree.replace(region, 1, 'R')
+  _ = tree.remove(company, 1)
+  removal = first_override(tree, branch, :removal)
+  orphan = first_override(tree, region, :orphan)
+  expect tree.promote(removal) fails _
+  expect words(tree, lists) == "ac aRc ac aRc"
+  expect tree.overrides(branch) == [removal] and tree.orphans() == [orphan]
+
+  tree.keep(orphan)
+  expect tree.promote(removal).is_empty() and tree.orphans().is_empty()
+  expect words(tree, lists) == "ac ac ac ac"
+  expect lists.all(list => tree.overrides(list).is_empty())
+}
+
+test "a removal can't be promoted over the parent's replacement, until that's reverted" {
+  var (tree, company, region, branch, shop) = four_lists()
+  _ = tree.remove(branch, 1)
+  tree.replace(region, 1, 'R')
+  removal = first_override(tree, branch, :removal)
+  replacement = first_override(tree, region, :replacement)
+  expect tree.promote(removal) fails _
+  expect words(tree, [company, region, branch, shop]) == "abc aRc ac aRc"
+
+  _ = tree.revert(replacement)
+  expect tree.promote(removal).is_empty()
+  expect words(tree, [company, region, branch, shop]) == "abc ac ac ac"
+  expect differences(tree, region) == [(:removal, 'b')]
+  expect [company, branch, shop].all(list => tree.overrides(list).is_empty())
+}
+
+test "a replacement can't be promoted over the parent's orphan, until that's reverted" {
+  var (tree, company, region, branch, shop) = four_lists()
+  tree.replace(branch, 1, 'B')
+  tree.replace(region, 1, 'R')
+  _ = tree.remove(company, 1)
+  orphan = first_override(tree, region, :orphan)
+  expect tree.promote(first_override(tree, branch, :replacement)) fails _
+  expect words(tree, [company, region, branch, shop]) == "ac aRc aBc aRc"
+
+  reported = tree.revert(orphan)
+  expect reported == tree.overrides(branch) and differences(tree, branch) == [(:orphan, 'B')]
+  expect tree.promote(reported[0]).is_empty()
+  expect words(tree, [company, region, branch, shop]) == "ac aBc aBc aBc"
+}
