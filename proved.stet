@@ -132,6 +132,41 @@ pub fn my_orphan_stays_reported(
   tree.orphans().has(mine) or tree.position_of(parent, mine.item) is not none
 }
 
+// No call on another list takes my orphan out of my list, or changes its value. It's still reported
+// afterward, unless its original has come back.
+pub fn others_never_touch_my_orphan(
+  edit tree: Tree<Int>,
+  mine: Override,
+  list: ListId,
+  call: Call,
+) -> Bool {
+  claim result
+
+  if list == mine.list or not tree.orphans().has(mine) { return true }
+  value = tree.value_of(mine.list, mine.item)
+  _ = make(edit tree, list, call) catch _ {}
+
+  at = tree.position_of(mine.list, mine.item) else return false
+  parent = tree.parent(mine.list) else return false
+  tree.get(mine.list, at) == value
+    and (tree.orphans().has(mine) or tree.position_of(parent, mine.item) is not none)
+}
+
+// No call on another list takes an item that I've replaced out of my list.
+pub fn others_never_take_what_i_replaced(
+  edit tree: Tree<Int>,
+  mine: Override,
+  list: ListId,
+  call: Call,
+) -> Bool {
+  claim result
+
+  if list == mine.list or not tree.has_override(mine) or mine.kind != :replacement { return true }
+  _ = make(edit tree, list, call) catch _ {}
+
+  tree.position_of(mine.list, mine.item) is not none
+}
+
 // What I removed stays out after any call that isn't aimed at it, and the removal lasts while any
 // ancestor has the item.
 pub fn my_removal_lasts(edit tree: Tree<Int>, mine: Override, list: ListId, call: Call) -> Bool {

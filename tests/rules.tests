@@ -28,7 +28,9 @@ fn check_history(steps: [Step]) {
     top = if action is :promote(_) { parent_of(world.tree, edited) } else { edited }
     for list in before.lists {
       check_list(world.tree, list)
-      if list == edited or list == top { continue }
+      if list == edited { continue }
+      check_replaced_items_stay(before.tree, world.tree, list)
+      if list == top { continue }
       check_own_work_is_kept(before.tree, world.tree, list)
 
       // A list that promotes an override reads as it did, and so do the lists below it.
@@ -78,7 +80,21 @@ fn check_list(tree: Tree<Int>, list: ListId) {
   }
 }
 
-// Nothing that another list does takes away a value of mine, or brings back what I've removed.
+// No call on another list, even a child's promotion, takes out an item that I've replaced, or
+// changes the value of my orphan.
+fn check_replaced_items_stay(before: Tree<Int>, after: Tree<Int>, list: ListId) {
+  for override in before.overrides(list) {
+    if override.kind is :replacement | :orphan {
+      expect after.position_of(list, override.item) is not none
+    }
+
+    if override.kind == :orphan {
+      expect after.value_of(list, override.item) == before.value_of(list, override.item)
+    }
+  }
+}
+
+// Nothing that an ancestor does takes away a value of mine, or brings back what I've removed.
 fn check_own_work_is_kept(before: Tree<Int>, after: Tree<Int>, list: ListId) {
   for override in before.overrides(list) {
     position = after.position_of(list, override.item)
