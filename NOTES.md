@@ -3,7 +3,6 @@
 ## Open questions about the spec
 - **Does a replacement whose original disappears stay in the list?** The spec only says that it's reported and not lost. Here it stays where it was, as an *orphan*, so a caller who ignores the report loses nothing.
 - **Do additions follow their anchor when the list moves that anchor itself?** Here they don't. A list's own edits act as on an ordinary list, so a move, or reverting one, takes one item. They do follow when an ancestor moves it. So if I move a to the end of `a b c`, add x after it and revert the move, I get `a b c x`. The alternative is `a x b c`.
-- **May a promotion discard the parent's own value?** Here it does, as that edit would if it were made in the parent, and nothing is reported. If a branch removes a step, its region then replaces that step, and the branch promotes its removal, the region's version is gone, even if it had become an orphan. The alternative is to refuse the promotion until the parent has given up its value.
 - **Should a move end once the list's order matches the parent's again?** Here it stays, unless that item itself is moved back. Moving a below b and then b below a restores the order, but a still counts as moved, and won't follow the parent's moves. The alternative is to drop it, but then an unrelated edit could end a move that was meant.
 - **Should an id from another tree be refused?** Here trees have no identity, so such an id may silently name a different list or item. To catch that, `Tree.new` would need a name from its caller, or a random number.
 - **Should a tree be saved, or a list be deleted or given another parent?** The spec asks for none of these, so a tree lives in memory, and a list stays where it was derived.
@@ -16,8 +15,10 @@
 5. A replacement of mine whose original disappears is reported, and never silently lost.
 6. Promoting an override never changes how my list reads.
 7. A derived list stores only its differences from its parent.
-8. A call that's refused changes nothing.
+8. A call that's refused changes nothing, in any list.
 9. My removals and moves outlast my ancestors' edits, for as long as the rules below say.
+10. No call on another list ever takes my orphan out of my list, or changes its value.
+11. No call on another list ever takes an item that I've replaced out of my list.
 
 ## Other rules
 - A moved item and an orphan are attached to the item before them, as an addition is.
@@ -28,5 +29,5 @@
 - A list's move of an item ends when the parent loses the item.
 - A list's removal of an item lasts while any ancestor has the item, so it holds if the parent removes the item too and then brings it back. Once no ancestor has the item, the removal is forgotten.
 - If its original comes back, an orphan is a replacement again, even if it was kept. It stays where it is, which counts as a move if the parent has it elsewhere.
-- A promotion is an edit of the parent. So promoting a replacement or a removal overwrites or drops the parent's own value for that item, and promoting an addition or a move can come between the parent's additions and their anchors.
+- A promotion is an edit of the parent. So a promoted replacement overwrites the parent's replacement or addition, a promoted removal removes the parent's addition, and a promoted addition or move can come between the parent's additions and their anchors. README.md says which promotions are refused.
 - A promoted addition or move goes just after the nearest earlier item that the list inherits in place, or to the front. Promoting an orphan puts the item back in the parent in the same way.

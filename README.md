@@ -48,10 +48,15 @@ demo/main.stet is a longer program, which also shows where each item came from.
 | `origin(list, at)` | Says which lists added, replaced and moved an item. |
 | `overrides(list)`, `has_override(override)` | Gives a list's differences from its parent, each as `Override { list, item, kind }`. |
 | `revert(override)` | Drops an override. |
-| `promote(override)` | Makes it in the parent instead, over any change that the parent has made to that item. The list itself reads as it did. |
+| `promote(override)` | Makes it in the parent instead, unless the parent's own override is in the way. The list itself reads as it did. |
 | `orphans()`, `keep(orphan)` | Lists the tree's orphans, and accepts one as an addition. |
 
-An edit with a bad position, or of an override that no longer exists, fails with a `Refusal` and changes nothing.
+An edit with a bad position, or of an override that no longer exists, fails with a `Refusal` and changes nothing. So do these promotions:
+
+- A removal, while the parent has its own replacement of that item, or has it as an orphan.
+- A replacement, while the parent has that item as an orphan.
+
+Their refusal is `:in_the_way(override)`, which gives the parent's override, so that you can show it, revert it or, if it's an orphan, keep it. A kept orphan is an addition, and isn't in the way. Any other promotion goes ahead, over whatever change the parent has made to that item.
 
 A list's or an item's id only means something in the tree that it came from, and in copies that were made after it was given out. So if you undo by going back to a copy, drop the newer ids. In any other tree an id may name a different list or item, which isn't detected, and a `ListId` that names nothing there panics.
 
@@ -78,9 +83,10 @@ These hold for every tree that the calls can build, of any size and depth. prove
 - **Edits flow down.** A new item appears in every list below. An item that a list hasn't added, removed or replaced is there just when its parent has it, with the parent's value. The parent's items that it hasn't moved come in the parent's order.
 - **Additions stay attached.** Whatever another list does, an addition comes just after the same item, or stays at the front, unless that item has gone. After a `remove` in any list, every list's other items keep their order, so the addition then follows the nearest earlier survivor. A promotion counts as an edit of the parent too.
 - **A list's own work is never lost.** A value that it added or replaced stays in it, and an item that it removed stays out, until a call edits that item in that list, or promotes a child's override of it. The removal lasts while any ancestor has the item, and no ancestor's edit ends a move while the parent has the item.
+- **No call on another list takes away an orphan or a replaced item,** not even a child's promotion. An orphan stays in its list with its value, and stays reported unless its original comes back. An item that a list has replaced stays in it, though a child's promoted replacement changes its value.
 - **Every orphan is reported.** If a replacement's original disappears, the call that caused it returns the orphan. `remove`, `revert` and `promote` return just the new orphans, and the other calls make none. `orphans()` has every orphan, which stays one until a call edits or promotes that item there, or its original comes back.
 - **Promoting an override never changes how the list reads,** and nor does `keep`. `promote` and `revert` drop that override and no other of the list's, and `revert` leaves the list's other items in their order. Doing either to a move changes no value in any list, and doing it to a replacement changes no list's order.
-- **A call that's refused changes nothing,** and a call is refused just when its position or its override is bad.
+- **A call that's refused changes nothing,** and a call is refused just when its position or its override is bad, or it's one of the two kinds of promotion above. That refusal gives the parent's override that's in the way.
 - **The reads are right.** `size`, `get`, `values`, `item_at`, `position_of`, `value_of`, `origin`, `overrides` and `has_override` all agree with the lists described above.
 - **Only differences are stored.** All that a derived list keeps about an item belongs to one of its overrides.
 - **Every call on a tree's own lists ends, and no read of them panics.** An edit can only panic at one of two run-time checks: that a `ListId` is in the tree, and that a count of items stays below 2^63.
@@ -93,6 +99,6 @@ These are only tested:
 - That an item which is moved back to its place follows the parent again.
 - That a removal is forgotten once no ancestor has the item, and is remembered when a list removes an item that only a higher ancestor still has, or has such a removal promoted to it.
 - That an edit of a tree's own list passes the check of its `ListId`.
-- Which `Refusal` a bad call gets, and that `overrides` and `orphans` come in order, with no repeats.
+- Which `Refusal` a bad call other than `promote` gets, the text of the `:in_the_way` refusal, and that `overrides` and `orphans` come in order, with no repeats.
 
 Besides examples, the tests run generated histories. After each step they check the rules in NOTES.md, compare every list with a plain model, and make every kind of bad call. The speeds above are only measured.

@@ -44,7 +44,12 @@ pub data Origin {
 }
 
 // Why a call was refused. A call that's refused changes nothing.
-pub type Refusal = no_such_position(Int) | no_such_override | not_an_orphan
+pub type Refusal =
+  | no_such_position(Int)
+  | no_such_override
+  | not_an_orphan
+  // The parent's own replacement or orphan, which a promotion would have discarded.
+  | in_the_way(Override)
 
 Refusal is Shown {
   fn text(self) -> Text {
@@ -52,6 +57,9 @@ Refusal is Shown {
       :no_such_position(at) => "the list has no position {at}"
       :no_such_override => "the list has no such override"
       :not_an_orphan => "that override isn't an orphan"
+      :in_the_way(own) if own.kind == :orphan =>
+        "the parent has that item as an orphan, which would be lost"
+      :in_the_way(_) => "the parent has its own replacement of that item, which would be lost"
     }
   }
 }
@@ -326,18 +334,37 @@ pub fn Tree.revert(edit self, override: Override) -> List<Override> fails Refusa
 
 // Makes an override in the parent instead, from where it flows down to the parent's other lists.
 // This list reads as it did. An added or moved item goes just after the nearest earlier item that
-// this list inherits in place, or to the front. A replacement or a removal overwrites or drops the
-// parent's own value for the item. The orphans that a removal makes in other lists are returned.
+// this list inherits in place, or to the front. The orphans that a removal makes in other lists are
+// returned.
+//
+// A removal is refused while the parent has its own replacement of the item, or has it as an
+// orphan, and a replacement is refused while the parent has it as an orphan. Otherwise they drop or
+// overwrite the parent's own value.
 pub fn Tree.promote(edit self, override: Override) -> List<Override> fails Refusal {
-  claim fails == not (old self).holds(override)
+  claim if not (old self).holds(override) {
+    fails :no_such_override
+  } else if any own: Override { (old self).is_in_the_way(own, override) } {
+    fails :in_the_way(_)
+  } else {
+    succeeds
+  }
+
+  claim if fails :in_the_way(own) { (old self).is_in_the_way(own, override) }
   claim if succeeds {
-    @has_promoted(old self, override) and reports(old @layers, @layers, result)
+    @has_promoted(old self, override)
+      and @spares_the_parent(old self, override)
+      and reports(old @layers, @layers, result)
   }
 
   claim @keeps_to_its_kind(old self, override.kind)
 
   if not @has_override(override) { fail :no_such_override }
   parent = @parent(override.list) else panic("the base has no overrides")
+  orphan = Override { list: parent, item: override.item, kind: :orphan }
+  replacement = Override { ..orphan, kind: :replacement }
+  if override.kind is :removal | :replacement and @has_override(orphan) { fail :in_the_way(orphan) }
+  if override.kind is :removal and @has_override(replacement) { fail :in_the_way(replacement) }
+
   match override.kind {
     :addition | :orphan => @promote_addition(override, parent)
     :removal => return @promote_removal(override, parent)
@@ -438,7 +465,7 @@ fn Tree.promote_move(edit self, override: Override, parent: ListId) {
   proved require override.kind is :move
 
   claim @has_promoted(old self, override) and reports(old @layers, @layers, [])
-  claim @keeps_to_its_kind(old self, :move)
+  claim @keeps_to_its_kind(old self, :move) and @spares_the_parent(old self, override)
 
   Override { list, item, .. } = override
   order = @layer(list).order

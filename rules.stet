@@ -41,6 +41,18 @@ internal spec fn Tree.holds(self, override: Override) -> Bool {
   }
 }
 
+// Whether the parent has an override that stops a list from promoting its own.
+spec fn Tree.is_in_the_way(self, own: Override, promoted: Override) -> Bool {
+  @holds(own)
+    and @shape.parent_of(promoted.list) == own.list
+    and own.item == promoted.item
+    and match own.kind {
+      :orphan => promoted.kind is :removal | :replacement
+      :replacement => promoted.kind == :removal
+      :addition | :removal | :move => false
+    }
+}
+
 // Whether an origin names the nearest lists that added, replaced and moved an item.
 spec fn Tree.is_origin(self, list: ListId, item: ItemId, origin: Origin) -> Bool {
   top = origin.added_in
@@ -155,6 +167,19 @@ spec fn Tree.has_promoted(self, before: Tree<T>, override: Override) -> Bool {
         @spares(before, parent, list, touched_by(override))
       }
     }
+}
+
+// Whether a promotion has left the parent its orphan of the item, with the same value, and has left
+// the item in the parent if that had replaced it.
+spec fn Tree.spares_the_parent(self, before: Tree<T>, promoted: Override) -> Bool {
+  list = @shape.parent_of(promoted.list) else return false
+  item = promoted.item
+  orphan = Override { list, item, kind: :orphan }
+  if before.holds(orphan) {
+    @holds(orphan) and identical(@value(list, item), before.value(list, item))
+  } else {
+    @items(list).has(item) or not before.holds(Override { list, item, kind: :replacement })
+  }
 }
 
 // Whether no list has a new value for any other item, and `top` has kept its overrides of them.

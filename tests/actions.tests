@@ -53,7 +53,8 @@ pub fn World.choose(edit self, step: Step) -> (ListId, Action)? {
   (list, action)
 }
 
-// Returns the orphans that the call reported.
+// Returns the orphans that the call reported. A promotion fails if the parent's override is in its
+// way.
 pub fn World.apply(edit self, list: ListId, action: Action) -> List<Override> {
   match action {
     :derive => @lists.push(@tree.derive(list))

@@ -1,6 +1,6 @@
 // Promotions of an item that the parent has an override of too.
 
-import inherit { ListId, Tree }
+import inherit { ListId, Refusal, Tree }
 
 import ./lists { differences, first_override, three_levels, words }
 
@@ -19,7 +19,7 @@ test "a removal can't be promoted over the parent's orphan, until that's kept" {
   _ = tree.remove(company, 1)
   removal = first_override(tree, branch, :removal)
   orphan = first_override(tree, region, :orphan)
-  expect tree.promote(removal) fails _
+  expect tree.promote(removal) fails :in_the_way(orphan)
   expect words(tree, lists) == "ac aRc ac aRc"
   expect tree.overrides(branch) == [removal] and tree.orphans() == [orphan]
 
@@ -35,7 +35,7 @@ test "a removal can't be promoted over the parent's replacement, until that's re
   tree.replace(region, 1, 'R')
   removal = first_override(tree, branch, :removal)
   replacement = first_override(tree, region, :replacement)
-  expect tree.promote(removal) fails _
+  expect tree.promote(removal) fails :in_the_way(replacement)
   expect words(tree, [company, region, branch, shop]) == "abc aRc ac aRc"
 
   _ = tree.revert(replacement)
@@ -51,11 +51,20 @@ test "a replacement can't be promoted over the parent's orphan, until that's rev
   tree.replace(region, 1, 'R')
   _ = tree.remove(company, 1)
   orphan = first_override(tree, region, :orphan)
-  expect tree.promote(first_override(tree, branch, :replacement)) fails _
+  expect tree.promote(first_override(tree, branch, :replacement)) fails :in_the_way(orphan)
   expect words(tree, [company, region, branch, shop]) == "ac aRc aBc aRc"
 
   reported = tree.revert(orphan)
   expect reported == tree.overrides(branch) and differences(tree, branch) == [(:orphan, 'B')]
   expect tree.promote(reported[0]).is_empty()
   expect words(tree, [company, region, branch, shop]) == "ac aBc aBc aBc"
+}
+
+test "the refusal says what's in the way" {
+  var (tree, company, region, _) = three_levels("a")
+  tree.replace(region, 0, 'R')
+  replaced = Refusal.in_the_way(first_override(tree, region, :replacement))
+  orphaned = Refusal.in_the_way(tree.remove(company, 0)[0])
+  expect "{replaced}" == "the parent has its own replacement of that item, which would be lost"
+  expect "{orphaned}" == "the parent has that item as an orphan, which would be lost"
 }

@@ -25,6 +25,11 @@ fn compare_history(steps: [Step]) {
   model.rebuild_all()
   for step in steps {
     (list, action) = world.choose(step) else continue
+    if action is :promote(override) and model.in_the_way_of(override) is some(own) {
+      expect world.apply(list, action) fails :in_the_way(own)
+      continue
+    }
+
     _ = world.apply(list, action)
     match action {
       :derive => model.lists[world.lists[world.lists.size - 1]] = FullList { parent: list }
@@ -113,6 +118,20 @@ fn Model.revert(edit self, override: Override) {
       full.attached.swap_remove(item)
     }
   }
+}
+
+// Returns the parent's override that a promotion has to be refused for.
+fn Model.in_the_way_of(self, promoted: Override) -> Override? {
+  parent = try @lists[promoted.list].parent
+  replacement = Override { list: parent, item: promoted.item, kind: :replacement }
+  orphan = Override { ..replacement, kind: :orphan }
+  blockers: List<Override> = match promoted.kind {
+    :removal => [replacement, orphan]
+    :replacement => [orphan]
+    :addition | :orphan | :move => []
+  }
+
+  blockers.first_where(own => @overrides(parent).has(own))
 }
 
 fn Model.promote(edit self, override: Override) {

@@ -64,12 +64,3 @@ test "an addition that follows a moved item is promoted to after the nearest one
   _ = tree.promote(first_override(tree, branch, :addition))
   expect word(tree, branch) == "acxb" and word(tree, region) == "axbc"
 }
-
-test "a promoted removal drops the parent's own value, even an orphan, as removing it there would" {
-  var (tree, company, region, branch) = three_levels("ab")
-  _ = tree.remove(branch, 0)
-  tree.replace(region, 0, 'R')
-  if each(false, true) { expect tree.remove(company, 0).size == 1 }
-  expect tree.promote(first_override(tree, branch, :removal)).is_empty()
-  expect word(tree, region) == "b" and tree.orphans().is_empty()
-}

@@ -18,9 +18,10 @@ fn check_history(steps: [Step]) {
   for step in steps {
     (list, action) = world.choose(step) else continue
     for row in view_of(world.tree, list).rows { known.add(row.item) }
-    _ = world.apply(list, action)
+    _ = world.apply(list, action) catch :in_the_way(_) { continue }
 
     before = world.lists.map(each_list => view_of(world.tree, each_list))
+    for child in world.lists { try_blocked_promotions(edit world.tree, child) }
     try_bad_positions(edit world.tree, list)
     for item in known { try_bad_overrides(edit world.tree, list, item) }
     expect world.lists.map(each_list => view_of(world.tree, each_list)) == before
@@ -49,6 +50,21 @@ fn try_bad_overrides(edit tree: Tree<Int>, list: ListId, item: ItemId) {
       expect tree.keep(override) fails :no_such_override
     } else if kind != :orphan {
       expect tree.keep(override) fails :not_an_orphan
+    }
+  }
+}
+
+fn try_blocked_promotions(edit tree: Tree<Int>, list: ListId) {
+  parent = tree.parent(list) else return
+  for own in tree.overrides(parent) {
+    removal = Override { list, item: own.item, kind: :removal }
+    if own.kind is :replacement | :orphan and tree.has_override(removal) {
+      expect tree.promote(removal) fails :in_the_way(own)
+    }
+
+    replacement = Override { ..removal, kind: :replacement }
+    if own.kind == :orphan and tree.has_override(replacement) {
+      expect tree.promote(replacement) fails :in_the_way(own)
     }
   }
 }

@@ -17,7 +17,10 @@ fn check_history(steps: [Step]) {
   for step in steps {
     (edited, action) = world.choose(step) else continue
     before = copy world
-    reported = world.apply(edited, action)
+
+    // model.tests checks just which promotions are refused, and refusals.tests that nothing
+    // changes.
+    reported = world.apply(edited, action) catch :in_the_way(_) { continue }
     check_edited_list(before.tree, world.tree, edited, action)
     expect reported == world.tree.orphans().filter(orphan => not before.tree.has_override(orphan))
     expect world.tree.orphans() == world.lists.flat_map(
