@@ -1,11 +1,7 @@
 # Notes
 
 ## Open questions about the spec
-- **Does a replacement whose original disappears stay in the list?** The spec only says that it's reported and not lost. Here it stays where it was, as an *orphan*, so a caller who ignores the report loses nothing.
-- **Do additions follow their anchor when the list moves that anchor itself?** Here they don't. A list's own edits act as on an ordinary list, so a move, or reverting one, takes one item. They do follow when an ancestor moves it. So if I move a to the end of `a b c`, add x after it and revert the move, I get `a b c x`. The alternative is `a x b c`.
-- **Should a move end once the list's order matches the parent's again?** Here it stays, unless that item itself is moved back. Moving a below b and then b below a restores the order, but a still counts as moved, and won't follow the parent's moves. The alternative is to drop it, but then an unrelated edit could end a move that was meant.
-- **Should an id from another tree be refused?** Here trees have no identity, so such an id may silently name a different list or item. To catch that, `Tree.new` would need a name from its caller, or a random number.
-- **Should a tree be saved, or a list be deleted or given another parent?** The spec asks for none of these, so a tree lives in memory, and a list stays where it was derived.
+None.
 
 ## Rules that must always hold
 1. A list without overrides always equals its parent.
@@ -21,8 +17,11 @@
 11. No call on another list ever takes an item that I've replaced out of my list.
 
 ## Other rules
+- An orphan stays in its list, where it was, so a caller who ignores the report loses nothing.
 - A moved item and an orphan are attached to the item before them, as an addition is.
+- A list's own move, or reverting it, takes just the one item, and leaves the list's additions behind. So if I move a to the end of `a b c`, add x after it and revert the move, I get `a b c x`.
 - An item that's moved to where it could be without a move, such as back to where it was, isn't overridden. It follows the parent again.
+- A move stays an override when other moves happen to restore the parent's order. After moving a below b and then b below a, a still counts as moved, and won't follow the parent's moves.
 - A replacement is an override even if its value equals the parent's.
 - Removing an item drops the list's own replacement and move of it. Reverting that removal brings back the parent's version, at the parent's place.
 - Additions that lost their anchor don't go back to it if it returns.
@@ -31,3 +30,5 @@
 - If its original comes back, an orphan is a replacement again, even if it was kept. It stays where it is, which counts as a move if the parent has it elsewhere.
 - A promotion is an edit of the parent. So a promoted replacement overwrites the parent's replacement or addition, a promoted removal removes the parent's addition, and a promoted addition or move can come between the parent's additions and their anchors. README.md says which promotions are refused.
 - A promoted addition or move goes just after the nearest earlier item that the list inherits in place, or to the front. Promoting an orphan puts the item back in the parent in the same way.
+- An id from another tree isn't detected, as README.md warns.
+- A tree lives in memory, and a list stays where it was derived. There's no call to save a tree, delete a list or give it another parent.
