@@ -15,6 +15,10 @@ None.
 9. My removals and moves outlast my ancestors' edits, for as long as the rules below say.
 10. No call on another list ever takes my orphan out of my list, or changes its value.
 11. No call on another list ever takes an item that I've replaced out of my list.
+12. A loaded tree can't be told from the one that was saved: any series of calls gives the same answers on both.
+13. No text, however damaged, crashes the load, or gives a tree that breaks one of these rules. Nothing is repaired or dropped to make a text load.
+14. A saved tree holds only each list's differences from its parent.
+15. Every id means the same in the loaded tree, and an item's number is never given out again, even if the item had left every list before the save.
 
 ## Other rules
 - An orphan stays in its list, where it was, so a caller who ignores the report loses nothing.
@@ -31,4 +35,9 @@ None.
 - A promotion is an edit of the parent. So a promoted replacement overwrites the parent's replacement or addition, a promoted removal removes the parent's addition, and a promoted addition or move can come between the parent's additions and their anchors. README.md says which promotions are refused.
 - A promoted addition or move goes just after the nearest earlier item that the list inherits in place, or to the front. Promoting an orphan puts the item back in the parent in the same way.
 - An id from another tree isn't detected, as README.md warns.
-- A tree lives in memory, and a list stays where it was derived. There's no call to save a tree, delete a list or give it another parent.
+- A list stays where it was derived. There's no call to delete a list or give it another parent.
+- The saved text depends only on what the tree holds, and not on the order of the edits that led there.
+- A text's version is looked at before its layout, so whole JSON with another version is refused as that version, whatever else it has. A member that the layout doesn't have is refused, even inside a value, since loading would drop it.
+- If several lists of a text are at fault, the refusal names the oldest.
+- A saved removal of an item that no ancestor has is impossible, since the tree would have forgotten it. Two lists may both have added one item, or have it as an orphan, since two lists can keep their orphans of it.
+- A text that says more than 2^62 items have been made isn't a saved tree. No program could make that many, and a count near 2^63 would crash a later insertion.
