@@ -123,6 +123,25 @@ pub fn Tree.parent(self, list: ListId) -> ListId? { @shape.parent(list) }
 // Returns the lists that were derived directly from this one, oldest first.
 pub fn Tree.children(self, list: ListId) -> [ListId] { @shape.children(list) }
 
+// Returns the list that has this number, or none if the tree has never given it out.
+pub fn Tree.list_numbered(self, number: Int) -> ListId? {
+  claim every list: ListId {
+    (result == list) == (@has_list(list) and list.number() == number)
+  }
+
+  if 0 <= number < @shape.size() { ListId.at(number) } else { none }
+}
+
+// Returns the item that has this number, or none if the tree has never given it out. The item may
+// have left every list since.
+pub fn Tree.item_numbered(self, number: Int) -> ItemId? {
+  claim every item: ItemId {
+    (result == item) == (0 <= number < @items_made and item.number() == number)
+  }
+
+  if 0 <= number < @items_made { ItemId(number) } else { none }
+}
+
 // Reading
 
 pub fn Tree.size(self, list: ListId) -> Int {

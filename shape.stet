@@ -10,6 +10,9 @@ ListId is Shown {
   fn text(self) -> Text { "list {@index}" }
 }
 
+// A tree's lists are numbered from 0, in the order that they were made.
+pub fn ListId.number(self) -> Int { @index }
+
 internal fn ListId.at(index: Size) -> ListId { ListId { index } }
 
 type Node { parent: ListId?, children: List<ListId> }
