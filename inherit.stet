@@ -4,7 +4,9 @@
 
 pub module
 
-part flow, rules, proofs/inherit
+part flow, rules, saving, proofs/inherit
+
+import json { Json }
 
 import ./item_id
 import ./items {
@@ -15,6 +17,7 @@ import ./layer {
   Change, Layer, no_changes_equals_parent, same_changes_but, unchanged_keeps_own_work,
 }
 import ./order { Edit, inherited_items, inherited_position }
+import ./saved { Saved, SavedChange, SavedList }
 import ./shape { Shape }
 import ./sparse { one_more }
 
