@@ -16,10 +16,10 @@ import ./items {
 import ./layer {
   Change, Layer, no_changes_equals_parent, same_changes_but, unchanged_keeps_own_work,
 }
-import ./order { Edit, inherited_items, inherited_position }
+import ./order { Edit, Order, inherited_items, inherited_position }
 import ./saved { Saved, SavedChange, SavedList }
 import ./shape { Shape }
-import ./sparse { one_more }
+import ./sparse { Sparse, one_more }
 
 // Names one item. It's the same in every list that has the item, and is never reused.
 pub type ItemId = item_id.ItemId
@@ -66,6 +66,9 @@ Refusal is Shown {
     }
   }
 }
+
+// Why a text can't be loaded. saved.stet has the three cases.
+pub type BadText = saved.BadText
 
 // A base list, and all the lists that are derived from it or from each other.
 pub type Tree<T: Owned> { shape: Shape, layers: List<Layer<T>>, items_made: Int }

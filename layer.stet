@@ -31,6 +31,10 @@ internal fn Layer.new(parent_size: Int, take parent: ProofOnly<List<ItemId>>) ->
   Layer { order: Order.new(parent_size, parent), changes: Map() }
 }
 
+internal fn Layer.of_parts(take order: Order, take changes: Map<ItemId, Change<T>>) -> Layer<T> {
+  Layer { order, changes }
+}
+
 // Returns the value that this list gives an item, or none if it leaves that to its ancestors.
 internal fn Layer.value(self, item: ItemId) -> read T? {
   match try @changes.get(item) {

@@ -62,6 +62,15 @@ internal fn Order.new(parent_size: Int, take parent: ProofOnly<List<ItemId>>) ->
   Order { skipped: blank, placed: blank, parent, items: parent }
 }
 
+internal fn Order.of_rows(
+  take skipped: Sparse,
+  take placed: Sparse,
+  take parent: ProofOnly<List<ItemId>>,
+) -> Order {
+  spec items = filled_in(skipped, placed, parent)
+  Order { skipped, placed, parent, items: proof_only(items) }
+}
+
 internal fn Order.size(self) -> Int {
   claim result == @items.size
 
@@ -362,6 +371,18 @@ spec fn gives(skipped: Sparse, placed: Sparse, parent: [ItemId], items: [ItemId]
         if pairs(skipped, placed, p, i) { items[i] == parent[p] }
       }
     }
+}
+
+// The items that the two rows turn the parent's into.
+spec fn filled_in(skipped: Sparse, placed: Sparse, parent: [ItemId]) -> [ItemId] {
+  range_list(0, placed.size)
+    .map(at => placed.cell(at) else paired_item(skipped, placed, parent, at))
+}
+
+// The parent's item for a blank of `placed`. Every blank has one, so the default is never used.
+spec fn paired_item(skipped: Sparse, placed: Sparse, parent: [ItemId], at: Int) -> ItemId {
+  found = range_list(0, parent.size).find_where(parent_at => pairs(skipped, placed, parent_at, at))
+  if found is some(parent_at) { parent[parent_at] } else { ItemId(0) }
 }
 
 // Whether a position of the list inherits the item at a position of the parent.

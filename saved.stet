@@ -11,6 +11,10 @@ import ./sparse { Mark }
 
 pub const version = 1
 
+// No program could make more items than this. Loading a count near 2^63 would leave the tree no
+// numbers to give out, and crash a later insertion.
+const max_items_made = 1 << 62
+
 // A list's number is its position in `lists`.
 pub data Saved<T: Owned> { version: Int, items_made: Int, lists: List<SavedList<T>> }
 
@@ -24,3 +28,38 @@ pub data SavedList<T: Owned> {
 pub data SavedChange<T: Owned> { item: ItemId, change: Change<T> }
 
 pub Saved<T: Owned + Json> is Json
+
+// All that the texts of different versions have to share.
+data Header is Json { version: Int }
+
+// Why a text can't be loaded.
+pub type BadText =
+  // It's empty, cut short, not JSON or wrongly laid out, or its values are of the wrong kind.
+  | not_a_saved_tree(reason: Text)
+  | unknown_version(Int)
+  // It gives the number of the oldest list that's at fault.
+  | impossible_tree(list: Int, reason: Text)
+
+BadText is Shown {
+  fn text(self) -> Text {
+    match self {
+      :not_a_saved_tree(reason) => "this isn't a saved tree: {reason}"
+      :unknown_version(found) => "this tree was saved as version {found}, which isn't known"
+      :impossible_tree(list, reason) => "this tree is impossible: list {list} {reason}"
+    }
+  }
+}
+
+// Checks a text's version and its layout, but not the lists that it describes.
+internal fn parse<T: Owned + Json>(text: [u8]) -> Saved<T> fails BadText {
+  header = json.decode<Header>(text) catch e { fail :not_a_saved_tree("{e}") }
+  if header.version != version { fail :unknown_version(header.version) }
+
+  saved = json.decode_strict<Saved<T>>(text) catch e { fail :not_a_saved_tree("{e}") }
+  if saved.lists.is_empty() { fail :not_a_saved_tree("it has no lists") }
+  if not 0 <= saved.items_made <= max_items_made {
+    fail :not_a_saved_tree("no tree could have made {saved.items_made} items")
+  }
+
+  saved
+}

@@ -18,6 +18,17 @@ internal fn Sparse.blank(size: Int) -> Sparse {
   Sparse { size, marks: [] }
 }
 
+// Returns none unless the marks are in order, each on a different one of the cells.
+internal fn Sparse.of(size: Int, take marks: List<Mark>) -> Sparse? {
+  require size >= 0
+
+  for i, mark in marks {
+    if not 0 <= mark.at < size or (i > 0 and mark.at <= marks[i - 1].at) { return none }
+  }
+
+  Sparse { size, marks }
+}
+
 // Returns the item that a cell is marked with, or none if it's blank.
 internal fn Sparse.get(self, at: Int) -> ItemId? {
   claim result == @cell(at)
