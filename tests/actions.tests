@@ -1,6 +1,6 @@
 // Turns arbitrary numbers into valid calls on a tree, for the tests that try many histories.
 
-import inherit { ListId, Override, Tree }
+import inherit { ItemId, ListId, Origin, Override, Tree }
 import random
 
 pub type Verb = derive | insert | remove | replace | move | revert | promote | keep
@@ -79,6 +79,21 @@ pub fn long_history(seed: Int) -> List<Step> {
     first: u8(rng.below(256)),
     second: u8(rng.below(256)),
   })
+}
+
+pub data Row { item: ItemId, value: Int, origin: Origin? }
+pub data View { rows: List<Row>, overrides: List<Override> }
+
+// Returns all that a user can see of a list.
+pub fn view_of(tree: Tree<Int>, list: ListId) -> View {
+  values = tree.values(list)
+  rows = List.filled_by(values.size, at => Row {
+    item: tree.item_at(list, at) else panic("it's within the size"),
+    value: values[at],
+    origin: tree.origin(list, at),
+  })
+
+  View { rows, overrides: tree.overrides(list) }
 }
 
 fn pick<T: Copy>(choices: [T], number: u8) -> T? {

@@ -1,9 +1,9 @@
 // Makes every kind of bad call after each step of many histories. Each has to be refused for the
 // right reason, and leave all that a user can see as it was.
 
-import inherit { ItemId, Kind, ListId, Origin, Override, Tree }
+import inherit { ItemId, Kind, ListId, Override, Tree }
 
-import ./actions { Step, World, long_history }
+import ./actions { Step, World, long_history, view_of }
 
 test "a refused call changes nothing in any history" (steps: List<Step>) { check_history(steps) }
 
@@ -67,18 +67,4 @@ fn try_blocked_promotions(edit tree: Tree<Int>, list: ListId) {
       expect tree.promote(replacement) fails :in_the_way(own)
     }
   }
-}
-
-data Row { item: ItemId, value: Int, origin: Origin? }
-data View { rows: List<Row>, overrides: List<Override> }
-
-fn view_of(tree: Tree<Int>, list: ListId) -> View {
-  values = tree.values(list)
-  rows = List.filled_by(values.size, at => Row {
-    item: tree.item_at(list, at) else panic("it's within the size"),
-    value: values[at],
-    origin: tree.origin(list, at),
-  })
-
-  View { rows, overrides: tree.overrides(list) }
 }
