@@ -2,18 +2,58 @@
 // copy from before the step.
 
 import inherit { ItemId, ListId, Override, Tree }
+import random
 
 import ./actions { Action, Step, World, long_history }
 
-test "the rules hold in any history" (steps: List<Step>) { check_history(steps) }
+test "the rules hold in any history" (steps: List<Step>) { check_history(World.new(), steps) }
 
 test "the rules hold in long histories" {
   set_time_limit(120s)
-  for seed in 0..100 { check_history(long_history(seed)) }
+  for seed in 0..100 { check_history(World.new(), long_history(seed)) }
 }
 
-fn check_history(steps: [Step]) {
-  var world = World.new()
+test "the rules hold in a tree that's loaded from damaged text" {
+  set_time_limit(120s)
+  var rng = random.new(1), loaded = 0
+  for seed in 4000..4100 {
+    var world = World.new()
+    for step in long_history(seed)[..60] {
+      (list, action) = world.choose(step) else continue
+      _ = world.apply(list, action) catch :in_the_way(_) { continue }
+    }
+
+    text = world.tree.save()
+    for _ in 0..30 {
+      world.tree = Tree<Int>.load(damaged(text, edit rng)) catch _ { continue }
+      if world.tree.save() == text { continue }
+      loaded += 1
+      for list in world.lists { check_list(world.tree, list) }
+      check_history(copy world, long_history(rng.below(1000))[..20])
+    }
+  }
+
+  expect loaded > 100
+}
+
+// Changes one number or one kind of change, or drops one mark. Other damage seldom loads.
+fn damaged(text: Str, edit rng: random.Rng) -> Text {
+  kinds = ["added", "replaced", "orphaned"]
+  label = rng.choice([`"parent":`, `"at":`, `"item":`, `"change":{"`, `,{"at":`]) else panic("five")
+  var parts = text.split_text(label).map(part => copy part)
+  if parts.size == 1 { return text }
+  at = 1 + rng.below(parts.size - 1)
+  parts[at] = match label {
+    `,{"at":` => return parts[..at].join(label) + (parts[at..].join(label).cut('}').1 else "")
+    `"change":{"` => kinds[rng.below(3)] + parts[at][parts[at].find_or_end('"')..]
+    else => "{rng.below(8)}" + parts[at][parts[at].skip(0, ascii_set("0123456789"))..]
+  }
+
+  parts.join(label)
+}
+
+fn check_history(take start: World, steps: [Step]) {
+  var world = start
   for step in steps {
     (edited, action) = world.choose(step) else continue
     before = copy world
