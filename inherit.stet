@@ -67,7 +67,11 @@ Refusal is Shown {
   }
 }
 
-// Why a text can't be loaded. saved.stet has the three cases.
+// Why a tree can't be saved: one of its values couldn't be loaded again.
+pub type Unsavable = saved.Unsavable
+
+// Why a text can't be loaded: `:not_a_saved_tree(reason)`, `:unknown_version(version)` or
+// `:impossible_tree(list, reason)`, where `list` is the number of the list at fault.
 pub type BadText = saved.BadText
 
 // A base list, and all the lists that are derived from it or from each other.

@@ -50,6 +50,23 @@ BadText is Shown {
   }
 }
 
+// Why a tree can't be saved: one of its values couldn't be loaded again, as when it's nested too
+// deeply.
+pub data Unsavable { reason: Text }
+
+Unsavable is Shown {
+  fn text(self) -> Text { "this tree couldn't be loaded again: {@reason}" }
+}
+
+internal fn write<T: Owned + Json>(saved: Saved<T>) -> Text fails Unsavable {
+  text = json.encode_deep(saved) catch e { fail Unsavable { reason: "{e}" } }
+
+  // Some values can be written but not read, such as a very deep `json.Tree`. The caller has to
+  // learn that now, while it still has the tree.
+  _ = json.decode_strict<Saved<T>>(text) catch e { fail Unsavable { reason: "{e}" } }
+  text
+}
+
 // Checks a text's version and its layout, but not the lists that it describes.
 internal fn parse<T: Owned + Json>(text: [u8]) -> Saved<T> fails BadText {
   header = json.decode<Header>(text) catch e { fail :not_a_saved_tree("{e}") }

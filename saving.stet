@@ -3,9 +3,9 @@
 part of inherit
 
 // Returns the tree as JSON text, which holds only each list's differences from its parent.
-pub fn Tree.save<T: Owned + Copy + Json>(self) -> Text fails TooDeep {
+pub fn Tree.save<T: Owned + Copy + Json>(self) -> Text fails Unsavable {
   lists = List.filled_by(@shape.size(), index => @saved_list(ListId.at(index)))
-  json.encode_deep(Saved { version: saved.version, items_made: @items_made, lists })
+  saved.write(Saved { version: saved.version, items_made: @items_made, lists })
 }
 
 fn Tree.saved_list<T: Owned + Copy>(self, list: ListId) -> SavedList<T> {
