@@ -16,10 +16,10 @@ import ./items {
 import ./layer {
   Change, Layer, no_changes_equals_parent, same_changes_but, unchanged_keeps_own_work,
 }
-import ./order { Edit, Order, inherited_items, inherited_position }
+import ./order { Edit, Order, are_rows_over, inherited_items, inherited_position }
 import ./saved { Saved, SavedChange, SavedList }
 import ./shape { Shape }
-import ./sparse { Sparse, one_more }
+import ./sparse { Mark, Sparse, one_more }
 
 // Names one item. It's the same in every list that has the item, and is never reused.
 pub type ItemId = item_id.ItemId

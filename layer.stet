@@ -32,6 +32,8 @@ internal fn Layer.new(parent_size: Int, take parent: ProofOnly<List<ItemId>>) ->
 }
 
 internal fn Layer.of_parts(take order: Order, take changes: Map<ItemId, Change<T>>) -> Layer<T> {
+  claim identical(result.order, order) and identical(result.changes, changes)
+
   Layer { order, changes }
 }
 

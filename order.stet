@@ -67,7 +67,16 @@ internal fn Order.of_rows(
   take placed: Sparse,
   take parent: ProofOnly<List<ItemId>>,
 ) -> Order {
+  proved require are_rows_over(skipped, placed, parent) and has_no_repeats(parent)
+  proved require every item: ItemId {
+    if placed.has(item) and parent.has(item) { skipped.has(item) }
+  }
+
+  claim identical(result.skipped, skipped) and identical(result.placed, placed)
+  claim result.parent == parent
+
   spec items = filled_in(skipped, placed, parent)
+  proof rows_give_a_list(skipped, placed, parent)
   Order { skipped, placed, parent, items: proof_only(items) }
 }
 
@@ -370,6 +379,16 @@ spec fn gives(skipped: Sparse, placed: Sparse, parent: [ItemId], items: [ItemId]
       every p in 0..parent.size {
         if pairs(skipped, placed, p, i) { items[i] == parent[p] }
       }
+    }
+}
+
+// Whether two rows have the sizes that a parent needs, skip its items and place no item twice.
+pub spec fn are_rows_over(skipped: Sparse, placed: Sparse, parent: [ItemId]) -> Bool {
+  skipped.size == parent.size
+    and skipped.size - skipped.marks.size == placed.size - placed.marks.size
+    and (every mark in skipped.marks { parent.get(mark.at) == mark.item })
+    and every j in 0..placed.marks.size {
+      every i in 0..j { placed.marks[i].item != placed.marks[j].item }
     }
 }
 

@@ -245,6 +245,23 @@ pub fn reads_never_panic(tree: Tree<Int>, list: ListId, at: Int, override: Overr
   _ = (tree.get(list, at), tree.item_at(list, at), tree.origin(list, at))
   _ = (tree.position_of(list, override.item), tree.value_of(list, override.item))
   _ = (tree.overrides(list), tree.has_override(override), tree.orphans())
+  _ = (tree.list_numbered(at), tree.item_numbered(at), list.number(), override.item.number())
+}
+
+// No text crashes the load. The tree that it gives has to meet all the claims on `Tree`, so the
+// laws above hold for it too.
+pub fn loading_never_panics(text: [u8]) {
+  claim never panics
+  claim terminates
+
+  _ = Tree<Int>.load(text) catch _ { return }
+}
+
+pub fn saving_never_panics(tree: Tree<Int>) {
+  claim never panics
+  claim terminates
+
+  _ = tree.save() catch _ { return }
 }
 
 // Returns the orphans that the call reported.

@@ -270,3 +270,39 @@ spec fn reports<T: Owned>(before: [Layer<T>], after: [Layer<T>], report: [Overri
     report.has(override) == is_new_orphan(before, after, override)
   }
 }
+
+// The items of a list's parent. The base is a layer over an empty list.
+spec fn items_above<T: Owned>(layers: [Layer<T>], parent: ListId?) -> [ItemId] {
+  if parent is some(list) { items_of(layers, list) } else { [] }
+}
+
+// Whether a list below `parent` may have these marks and this change of an item.
+spec fn Tree.allows(
+  self,
+  parent: ListId?,
+  item: ItemId,
+  change: read Change<T>?,
+  is_skipped: Bool,
+  is_placed: Bool,
+) -> Bool {
+  is_in_parent = items_above(@layers, parent).has(item)
+  0 <= Int(item) < @items_made and match change {
+    none | some(:replaced(_)) => is_in_parent and is_skipped == is_placed
+    some(:added(_)) => is_placed and not is_in_parent
+    some(:orphaned(_)) => is_placed and not is_in_parent and parent is not none
+    some(:removed) => not is_placed
+      and is_skipped == is_in_parent
+      and parent is some(above)
+      and @value(above, item) is not none
+  }
+}
+
+// Whether a layer could be that of a list below `parent`.
+spec fn Tree.has_room_for(self, layer: Layer<T>, parent: ListId?) -> Bool {
+  layer.is_sound() and layer.order.parent == items_above(@layers, parent) and every item: ItemId {
+    (if layer.changes.has(item) { 0 <= Int(item) < @items_made } else { true })
+      and (not layer.is_orphan(item) or parent is not none)
+      and (not layer.has_removed(item)
+        or (parent is some(above) and @value(above, item) is not none))
+  }
+}

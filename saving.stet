@@ -3,9 +3,16 @@
 part of inherit
 
 // Returns the tree as JSON text, which holds only each list's differences from its parent.
-pub fn Tree.save<T: Owned + Copy + Json>(self) -> Text fails Unsavable {
+pub fn Tree.save<T: Owned + Copy + Json>(self) -> Text fails Unsavable { saved.write(@to_saved()) }
+
+// Makes a tree from the text that `save` returned. Every id means what it did in the saved tree.
+pub fn Tree.load<T: Owned + Json>(text: [u8]) -> Tree<T> fails BadText {
+  Tree<T>.from_saved(saved.parse<T>(text))
+}
+
+fn Tree.to_saved<T: Owned + Copy>(self) -> Saved<T> {
   lists = List.filled_by(@shape.size(), index => @saved_list(ListId.at(index)))
-  saved.write(Saved { version: saved.version, items_made: @items_made, lists })
+  Saved { version: saved.version, items_made: @items_made, lists }
 }
 
 fn Tree.saved_list<T: Owned + Copy>(self, list: ListId) -> SavedList<T> {
@@ -22,11 +29,12 @@ fn Tree.saved_list<T: Owned + Copy>(self, list: ListId) -> SavedList<T> {
   }
 }
 
-// Makes a tree from the text that `save` returned. Every id means what it did in the saved tree.
-pub fn Tree.load<T: Owned + Json>(text: [u8]) -> Tree<T> fails BadText {
-  Saved { items_made, lists, .. } = take saved.parse<T>(text)
+fn Tree.from_saved(take whole: Saved<T>) -> Tree<T> fails BadText {
+  Saved { items_made, lists, .. } = take whole
   var tree = Tree<T> { shape: Shape.new(), layers: [Layer.new(0, proof_only([]))], items_made }
   for number, list in take lists {
+    invariant tree.shape.size() == max(number, 1)
+
     tree.load_list(number, list) catch Fault(fault) { fail :impossible_tree(number, fault.reason) }
   }
 
@@ -38,6 +46,11 @@ type Fault { reason: Text }
 
 // The first list takes the place of the empty base.
 fn Tree.load_list(edit self, number: Int, take list: SavedList<T>) fails Fault {
+  proved require @shape.size() == max(number, 1) and number >= 0
+
+  claim if succeeds { @shape.size() == number + 1 }
+  claim never panics
+
   if number == 0 {
     if list.parent is not none { fail Fault { reason: "is the base, but has a parent" } }
     @layers[0] = @load_layer(none, list)
@@ -53,36 +66,100 @@ fn Tree.load_list(edit self, number: Int, take list: SavedList<T>) fails Fault {
 
 // Checks that a list's saved differences are differences from this parent.
 fn Tree.load_layer(self, parent: ListId?, take list: SavedList<T>) -> Layer<T> fails Fault {
-  parent_size = if parent is some(above) { @size(above) } else { 0 }
-  skipped = Sparse.of(parent_size, list.skipped)
-    else fail Fault { reason: "skips positions that are out of order, or outside its parent" }
-  placed = Sparse.of(parent_size - skipped.marks.size + list.placed.size, list.placed)
-    else fail Fault { reason: "places items at positions that are out of order, or outside it" }
+  proved require if parent is some(above) { @has_list(above) }
 
+  claim if succeeds { @has_room_for(result, parent) }
+  claim never panics
+
+  (skipped, placed) = @load_rows(parent, list.skipped, list.placed)
+  changes = changes_by_item(take list.changes)
+  (skips, places) = (Set.of(skipped.items()), Set.of(placed.items()))
+  named = places.union(skips).union(Set.of(changes.keys()))
+  prove every item: ItemId { skips.has(item) == skipped.has(item) }
+  prove every item: ItemId { places.has(item) == placed.has(item) }
+  prove every item: ItemId {
+    named.has(item) == (skips.has(item) or places.has(item) or changes.has(item))
+  }
+
+  for item in named {
+    invariant every done: ItemId {
+      if named.has(done) and not _rest.has(done) {
+        @allows(parent, done, changes.get(done), skipped.has(done), placed.has(done))
+      }
+    }
+
+    @check_item(parent, item, changes.get(item), skips.has(item), places.has(item))
+  }
+
+  prove every item: ItemId {
+    if skipped.has(item) or placed.has(item) or changes.has(item) {
+      @allows(parent, item, changes.get(item), skipped.has(item), placed.has(item))
+    }
+  } by {
+    prove named.has(item)
+  }
+
+  order = Order.of_rows(skipped, placed, proof_only(items_above(@layers, parent)))
+  layer = Layer.of_parts(order, changes)
+  prove every item: ItemId { layer.accounts_for(item) } by { inherited_items(layer.order, item) }
+  layer
+}
+
+// Returns the two rows of a list's order.
+fn Tree.load_rows(
+  self,
+  parent: ListId?,
+  take skips: List<Mark>,
+  take places: List<Mark>,
+) -> (Sparse, Sparse) fails Fault {
+  proved require if parent is some(above) { @has_list(above) }
+
+  claim never panics
+  claim if succeeds {
+    result.0.marks == skips
+      and result.1.marks == places
+      and are_rows_over(result.0, result.1, items_above(@layers, parent))
+  }
+
+  parent_size = if parent is some(above) { @size(above) } else { 0 }
+  skipped = Sparse.of(parent_size, skips)
+    else fail Fault { reason: "skips positions that are out of order, or outside its parent" }
   for mark in skipped.marks {
     if not (parent is some(above) and @item_at(above, mark.at) == mark.item) {
       fail Fault { reason: "skips item {mark.item}, which its parent doesn't have at {mark.at}" }
     }
   }
 
-  skips = Set.of(skipped.items())
-  var places = Set<ItemId>(), changes = Map<ItemId, Change<T>>()
-  for mark in placed.marks {
-    if places.has(mark.item) { fail Fault { reason: "has item {mark.item} twice" } }
-    places.add(mark.item)
+  size = (parent_size - skipped.marks.size).checked_add(places.size)
+    else fail Fault { reason: "is too long" }
+  placed = Sparse.of(size, places)
+    else fail Fault { reason: "places items at positions that are out of order, or outside it" }
+  var seen = Set<ItemId>()
+  for done, mark in placed.marks {
+    invariant every item: ItemId {
+      seen.has(item) == any i in 0..done { placed.marks[i].item == item }
+    }
+
+    invariant every j in 0..done {
+      every i in 0..j { placed.marks[i].item != placed.marks[j].item }
+    }
+
+    if seen.has(mark.item) { fail Fault { reason: "has item {mark.item} twice" } }
+    seen.add(mark.item)
   }
 
-  for entry in take list.changes {
+  (skipped, placed)
+}
+
+fn changes_by_item<T: Owned>(take entries: List<SavedChange<T>>) -> Map<ItemId, Change<T>>
+    fails Fault {
+  var changes = Map<ItemId, Change<T>>()
+  for entry in take entries {
     if changes.has(entry.item) { fail Fault { reason: "changes item {entry.item} twice" } }
     changes[entry.item] = take entry.change
   }
 
-  for item in places.union(skips).union(Set.of(changes.keys())) {
-    @check_item(parent, item, changes.get(item), skips.has(item), places.has(item))
-  }
-
-  order = Order.of_rows(skipped, placed, proof_only(items_above(@layers, parent)))
-  Layer.of_parts(order, changes)
+  changes
 }
 
 // Checks that all that a list has saved about one item agrees with what its ancestors have.
@@ -94,6 +171,12 @@ fn Tree.check_item(
   is_skipped: Bool,
   is_placed: Bool,
 ) fails Fault {
+  proved require if parent is some(above) { @has_list(above) }
+  proved require if is_skipped { items_above(@layers, parent).has(item) }
+
+  claim succeeds == @allows(parent, item, change, is_skipped, is_placed)
+  claim never panics
+
   if @item_numbered(item.number()) is none {
     fail Fault { reason: "names item {item}, a number that was never given out" }
   }
@@ -118,13 +201,16 @@ fn Tree.check_item(
 
 // Unlike `position_of`, this doesn't search the base's items.
 fn Tree.has_item(self, list: ListId, item: ItemId) -> Bool {
+  proved require @has_list(list)
+
+  claim result == @items(list).has(item)
+  claim never panics
+
   var current = list
   loop {
+    invariant @has_list(current) and @items(current).has(item) == @items(list).has(item)
+
     if @layer(current).changes.get(item) is some(change) { return change is not :removed }
     current = @parent(current) else return false
   }
-}
-
-spec fn items_above<T: Owned>(layers: [Layer<T>], parent: ListId?) -> [ItemId] {
-  if parent is some(list) { items_of(layers, list) } else { [] }
 }

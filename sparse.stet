@@ -22,7 +22,12 @@ internal fn Sparse.blank(size: Int) -> Sparse {
 internal fn Sparse.of(size: Int, take marks: List<Mark>) -> Sparse? {
   require size >= 0
 
+  claim if result is some(cells) { cells.size == size and cells.marks == marks }
+
   for i, mark in marks {
+    invariant is_in_order(marks[..i])
+    invariant every j in 0..i { j <= marks[j].at < size }
+
     if not 0 <= mark.at < size or (i > 0 and mark.at <= marks[i - 1].at) { return none }
   }
 

@@ -43,3 +43,22 @@ pub proof fn inherited_position(order: Order, parent_at: Int, at: Int) {
 
   blank_exists(order.skipped, order.placed.blanks(at), order.skipped.size)
 }
+
+proof fn rows_give_a_list(skipped: Sparse, placed: Sparse, parent: [ItemId]) {
+  require are_rows_over(skipped, placed, parent), has_no_repeats(parent)
+  require every item: ItemId {
+    if placed.has(item) and parent.has(item) { skipped.has(item) }
+  }
+
+  items = filled_in(skipped, placed, parent)
+
+  claim gives(skipped, placed, parent, items), has_no_repeats(items)
+
+  prove gives(skipped, placed, parent, items)
+  prove every j in 0..items.size {
+    every i in 0..j { items[i] != items[j] }
+  } by {
+    blank_exists(skipped, placed.blanks(i), skipped.size)
+    blank_exists(skipped, placed.blanks(j), skipped.size)
+  }
+}
