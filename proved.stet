@@ -6,7 +6,7 @@
 
 import ./inherit {
   ItemId, Kind, ListId, Override, Tree, is_inherited_from, items_have_values, keeps_other_items,
-  same_anchor,
+  same_anchor, same_if_saved_alike,
 }
 import ./shape { Shape }
 import ./sparse { one_more }
@@ -218,6 +218,30 @@ pub fn survivors_keep_their_order(
   items_in(tree, mine).filter(item => item != gone) == before.filter(item => item != gone)
 }
 
+// A loaded tree has the lists, ids, items, values and overrides of the one that was saved.
+pub fn a_loaded_tree_reads_the_same(
+  tree: Tree<Int>,
+  number: Int,
+  at: Int,
+  item: ItemId,
+  kind: Kind,
+) -> Bool {
+  claim result
+
+  loaded = reloaded(tree) else return true
+  if loaded.list_numbered(number) != tree.list_numbered(number) { return false }
+  if loaded.item_numbered(number) != tree.item_numbered(number) { return false }
+  list = tree.list_numbered(number) else return true
+  override = Override { list, item, kind }
+  loaded.parent(list) == tree.parent(list)
+    and loaded.values(list) == tree.values(list)
+    and loaded.item_at(list, at) == tree.item_at(list, at)
+    and loaded.position_of(list, item) == tree.position_of(list, item)
+    and loaded.value_of(list, item) == tree.value_of(list, item)
+    and loaded.has_override(override) == tree.has_override(override)
+    and loaded.orphans().has(override) == tree.orphans().has(override)
+}
+
 // Every call ends. An edit can only panic where it checks that a ListId is the tree's, or if a
 // count reaches 2^63.
 pub fn edits_never_panic(edit tree: Tree<Int>, list: ListId, call: Call) {
@@ -262,6 +286,14 @@ pub fn saving_never_panics(tree: Tree<Int>) {
   claim terminates
 
   _ = tree.save() catch _ { return }
+}
+
+fn reloaded(tree: Tree<Int>) -> Tree<Int>? {
+  claim if result is some(loaded) { loaded.is_same_as(tree) }
+
+  loaded = Tree<Int>.load(tree.save()) catch _ { return none }
+  proof same_if_saved_alike(loaded, tree)
+  loaded
 }
 
 // Returns the orphans that the call reported.

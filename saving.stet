@@ -11,11 +11,15 @@ pub fn Tree.load<T: Owned + Json>(text: [u8]) -> Tree<T> fails BadText {
 }
 
 fn Tree.to_saved<T: Owned + Copy>(self) -> Saved<T> {
+  claim @is_saved_as(result) and result.version == saved.version
+
   lists = List.filled_by(@shape.size(), index => @saved_list(ListId.at(index)))
   Saved { version: saved.version, items_made: @items_made, lists }
 }
 
 fn Tree.saved_list<T: Owned + Copy>(self, list: ListId) -> SavedList<T> {
+  claim @is_list_saved_as(list, result)
+
   layer = @layer(list)
   var changes = layer.changes.map((item, change) => SavedChange { item, change })
 
@@ -30,10 +34,15 @@ fn Tree.saved_list<T: Owned + Copy>(self, list: ListId) -> SavedList<T> {
 }
 
 fn Tree.from_saved(take whole: Saved<T>) -> Tree<T> fails BadText {
+  proved require not whole.lists.is_empty()
+
+  claim if succeeds { result.is_saved_as(whole) }
+
   Saved { items_made, lists, .. } = take whole
   var tree = Tree<T> { shape: Shape.new(), layers: [Layer.new(0, proof_only([]))], items_made }
   for number, list in take lists {
-    invariant tree.shape.size() == max(number, 1)
+    invariant tree.shape.size() == max(number, 1) and tree.items_made == items_made
+    invariant tree.starts_as((old whole).lists, number)
 
     tree.load_list(number, list) catch Fault(fault) { fail :impossible_tree(number, fault.reason) }
   }
@@ -48,7 +57,18 @@ type Fault { reason: Text }
 fn Tree.load_list(edit self, number: Int, take list: SavedList<T>) fails Fault {
   proved require @shape.size() == max(number, 1) and number >= 0
 
-  claim if succeeds { @shape.size() == number + 1 }
+  claim if succeeds {
+    @shape.size() == number + 1
+      and @items_made == old @items_made
+      and @is_list_saved_as(ListId.at(number), list)
+      and every older: ListId {
+        if older.index < number {
+          identical(@layers[older.index], (old @layers)[older.index])
+            and @shape.parent_of(older) == (old @shape).parent_of(older)
+        }
+      }
+  }
+
   claim never panics
 
   if number == 0 {
@@ -68,7 +88,10 @@ fn Tree.load_list(edit self, number: Int, take list: SavedList<T>) fails Fault {
 fn Tree.load_layer(self, parent: ListId?, take list: SavedList<T>) -> Layer<T> fails Fault {
   proved require if parent is some(above) { @has_list(above) }
 
-  claim if succeeds { @has_room_for(result, parent) }
+  claim if succeeds {
+    @has_room_for(result, parent) and is_layer_saved_as(result, list)
+  }
+
   claim never panics
 
   (skipped, placed) = @load_rows(parent, list.skipped, list.placed)
@@ -153,8 +176,12 @@ fn Tree.load_rows(
 
 fn changes_by_item<T: Owned>(take entries: List<SavedChange<T>>) -> Map<ItemId, Change<T>>
     fails Fault {
+  claim if succeeds { are_entries_of(entries, result) }
+
   var changes = Map<ItemId, Change<T>>()
-  for entry in take entries {
+  for done, entry in take entries {
+    invariant are_entries_of((old entries)[..done], changes)
+
     if changes.has(entry.item) { fail Fault { reason: "changes item {entry.item} twice" } }
     changes[entry.item] = take entry.change
   }

@@ -266,6 +266,40 @@ proof fn one_less_left(done: SpecSet<ListId>, list: ListId, count: Size) {
   if count > 0 { one_less_left(done, list, count - 1) }
 }
 
+// Whether a list has the same parent in two trees, stores the same and reads the same.
+internal spec fn Tree.has_same_list(self, other: Tree<T>, list: ListId) -> Bool {
+  if not (@has_list(list) and other.has_list(list)) { return false }
+  (mine, theirs) = (@layers[list.index], other.layers[list.index])
+  @shape.parent_of(list) == other.shape.parent_of(list)
+    and identical(mine.order.skipped, theirs.order.skipped)
+    and identical(mine.order.placed, theirs.order.placed)
+    and mine.order.parent == theirs.order.parent
+    and mine.order.items == theirs.order.items
+    and (every item: ItemId { identical(mine.changes.get(item), theirs.changes.get(item)) })
+    and every item: ItemId { identical(@value(list, item), other.value(list, item)) }
+}
+
+proof fn saved_alike<T: Owned>(
+  a: Tree<T>,
+  b: Tree<T>,
+  lists: [SavedList<T>],
+  count: Int,
+  list: ListId,
+) {
+  require a.starts_as(lists, count), b.starts_as(lists, count), list.index < count
+  decreases list.index
+
+  claim a.has_same_list(b, list)
+
+  prove a.is_list_saved_as(list, lists[list.index]), b.is_list_saved_as(list, lists[list.index])
+
+  if a.shape.parent_of(list) is some(parent) { saved_alike(a, b, lists, count, parent) }
+  same_rows(a.layers[list.index].order, b.layers[list.index].order)
+  prove every item: ItemId {
+    identical(a.layers[list.index].changes.get(item), b.layers[list.index].changes.get(item))
+  }
+}
+
 // These are for proved.stet, which can't look inside a tree.
 
 internal proof fn items_have_values<T: Owned>(tree: Tree<T>, list: ListId, item: ItemId) {
@@ -360,4 +394,23 @@ internal proof fn same_anchor<T: Owned>(
   inherited_items(order, item)
   prove order.is_attached(was_at)
   unfold order.stays_attached_in(after.items(list))
+}
+
+// Whether two trees differ at most in the order of their maps of changes.
+internal spec fn Tree.is_same_as(self, other: Tree<T>) -> Bool {
+  @items_made == other.items_made and @shape.size() == other.shape.size() and every list: ListId {
+    if @has_list(list) { @has_same_list(other, list) }
+  }
+}
+
+internal proof fn same_if_saved_alike<T: Owned>(a: Tree<T>, b: Tree<T>) {
+  claim every whole: Saved<T> {
+    if a.is_saved_as(whole) and b.is_saved_as(whole) { a.is_same_as(b) }
+  } by {
+    prove every list: ListId {
+      if a.has_list(list) { a.has_same_list(b, list) }
+    } by {
+      saved_alike(a, b, whole.lists, whole.lists.size, list)
+    }
+  }
 }

@@ -62,3 +62,16 @@ proof fn rows_give_a_list(skipped: Sparse, placed: Sparse, parent: [ItemId]) {
     blank_exists(skipped, placed.blanks(j), skipped.size)
   }
 }
+
+// A list's items depend only on its parent's, and on its marks.
+pub proof fn same_rows(a: Order, b: Order) {
+  require a.parent == b.parent, a.skipped.marks == b.skipped.marks, a.placed.marks == b.placed.marks
+
+  claim a.items == b.items, identical(a.skipped, b.skipped), identical(a.placed, b.placed)
+
+  prove identical(a.skipped, b.skipped)
+  prove identical(a.placed, b.placed)
+  prove every at in 0..a.items.size { a.items[at] == b.items[at] } by {
+    blank_exists(a.skipped, a.placed.blanks(at), a.skipped.size)
+  }
+}
