@@ -151,6 +151,12 @@ fn forget_removals<T: Owned>(shape: Shape, edit layers: [Layer<T>], top: ListId,
     if shape.has(list) { has_tidied(shape, old layers, layers, top, item, list) }
   }
 
+  claim every list: ListId {
+    if shape.is_below(list, top) and layers[list.index].has_removed(item) {
+      is_above(shape, old layers, list, item)
+    }
+  }
+
   var pending = copy shape.children(top)
 
   // No list is visited twice, which is why the loop ends.
@@ -179,6 +185,16 @@ fn forget_removals<T: Owned>(shape: Shape, edit layers: [Layer<T>], top: ListId,
       shape.is_below(list, top) and not is_above(shape, old layers, list, item)
     }
 
+    invariant done.has(top) and every list: ListId {
+      if done.has(list) and shape.has(list) and (old layers)[list.index].value(item) is none {
+        has_queued_children(shape, done, pending, list)
+      }
+    }
+
+    invariant every list: ListId {
+      if done.has(list) and shape.is_below(list, top) { not layers[list.index].has_removed(item) }
+    }
+
     proof one_less_left(done, next, shape.size())
     spec done = done.with_key(next)
 
@@ -187,6 +203,12 @@ fn forget_removals<T: Owned>(shape: Shape, edit layers: [Layer<T>], top: ListId,
     proof has_a_value(shape, old layers, next, item)
     layers[next.index].forget_removal(item)
     pending.extend(shape.children(next))
+  }
+
+  prove every list: ListId {
+    if shape.is_below(list, top) { done.has(list) or is_above(shape, old layers, list, item) }
+  } by {
+    is_visited(shape, old layers, done, top, list, item)
   }
 }
 

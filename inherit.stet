@@ -79,7 +79,11 @@ pub type Tree<T: Owned> { shape: Shape, layers: List<Layer<T>>, items_made: Int 
   // Every list's overrides are differences from what its parent has now.
   claim is_in_step(@shape, @layers)
   // The ids that are still to be given out are in no list, and none is given out twice.
-  claim every item: ItemId { Int(item) < @items_made or is_unused(@layers, item) }
+  claim @items_made >= 0
+  claim every item: ItemId { 0 <= Int(item) < @items_made or is_unused(@layers, item) }
+  // The base has no orphans, and a removal is forgotten once no ancestor has its item.
+  claim every override: Override { override.list.index > 0 or not is_orphan(@layers, override) }
+  claim has_no_stale_removals(@shape, @layers)
   claim every pub method { @items_made >= old @items_made }
   // A call that's refused changes nothing.
   claim every pub method {
@@ -118,6 +122,7 @@ pub fn Tree.derive(edit self, parent: ListId) -> ListId {
 
   @layers.push(Layer.new(@size(parent), @layer(parent).order.items))
   list = @shape.add(parent)
+  proof older_lists_keep_their_values(old @shape, old @layers, @shape, @layers)
   prove every other: ListId {
     if (old self).has_list(other) { @reads_as(old self, other) }
   } by {
@@ -343,16 +348,20 @@ pub fn Tree.revert(edit self, override: Override) -> List<Override> fails Refusa
     :removal => if @layers[list.index].revert_removal(item) is some(insertion) {
       proof others_keep_their_order((old self).items(list), insertion)
       pass_down(@shape, edit @layers, list, insertion)
+      proof no_removal_goes_stale(@shape, old @layers, @layers)
     } else {
+      proof no_removal_goes_stale(@shape, old @layers, @layers)
       proof nothing_to_pass_down(old self, self, list, item)
     }
     :replacement => {
       @layers[list.index].revert_replacement(item)
+      proof no_removal_goes_stale(@shape, old @layers, @layers)
       proof nothing_to_pass_down(old self, self, list, item)
     }
     :move => {
       swap = @layers[list.index].revert_move(item)
       pass_down(@shape, edit @layers, list, swap)
+      proof no_removal_goes_stale(@shape, old @layers, @layers)
       proof same_values(@shape, old @layers, @layers, item)
     }
   }
@@ -418,6 +427,7 @@ pub fn Tree.keep(edit self, orphan: Override) fails Refusal {
   if not @has_override(orphan) { fail :no_such_override }
   if orphan.kind != :orphan { fail :not_an_orphan }
   @layers[orphan.list.index].keep(orphan.item)
+  proof no_removal_goes_stale(@shape, old @layers, @layers)
   proof nothing_to_pass_down(old self, self, orphan.list, orphan.item)
   proof same_values(@shape, old @layers, @layers, orphan.item)
 }
@@ -435,7 +445,12 @@ fn Tree.promote_addition(edit self, override: Override, parent: ListId) {
   insertion = @layers[parent.index].insert(at, item, value)
   proof others_keep_their_order((old self).items(parent), insertion)
   pass_down(@shape, edit @layers, parent, insertion)
+  proof no_removal_goes_stale(@shape, old @layers, @layers)
   proof values_stay(@shape, old @layers, @layers, parent, item)
+
+  // These steps make the proof quicker.
+  prove @reads_as(old self, list)
+  prove @has_dropped(old self, override)
 }
 
 fn Tree.promote_removal(edit self, override: Override, parent: ListId) -> List<Override> {
@@ -453,6 +468,8 @@ fn Tree.promote_removal(edit self, override: Override, parent: ListId) -> List<O
     orphans = @take_out(parent, at, item, is_override: @is_above(parent, item))
   } else {
     @layers[parent.index].remember_removal(item)
+    proof same_values(@shape, old @layers, @layers, item)
+    proof no_removal_goes_stale(@shape, old @layers, @layers)
     proof nothing_to_pass_down(old self, self, parent, item)
   }
 
@@ -466,6 +483,7 @@ fn Tree.promote_removal(edit self, override: Override, parent: ListId) -> List<O
 
   spec removed_above = @layers
   @layers[list.index].forget_removal(item)
+  proof no_removal_goes_stale(@shape, removed_above, @layers)
   proof values_stay(@shape, old @layers, @layers, parent, item)
   proof same_values(@shape, removed_above, @layers, item)
   prove @has_dropped(old self, override) by { loses_just_a_removal(old self, self, override) }
@@ -483,6 +501,7 @@ fn Tree.promote_replacement(edit self, override: Override, parent: ListId) {
   value = @layers[list.index].take_value(item) else panic("a replacement has a value")
   proof is_older(old self, list, item)
   @layers[parent.index].replace(item, value)
+  proof no_removal_goes_stale(@shape, old @layers, @layers)
   proof values_stay(@shape, old @layers, @layers, parent, item)
   prove every layer in old @layers { layer.keeps_own_work(layer, item) } by {
     unchanged_keeps_own_work(layer, item)
@@ -506,6 +525,7 @@ fn Tree.promote_move(edit self, override: Override, parent: ListId) {
   swap = @layers[parent.index].move(from, to, item)
   pass_down(@shape, edit @layers, parent, swap)
   @layers[list.index].settle(item)
+  proof no_removal_goes_stale(@shape, old @layers, @layers)
   proof values_stay(@shape, old @layers, @layers, parent, item)
   proof same_values(@shape, old @layers, @layers, item)
 }
@@ -585,6 +605,7 @@ pub fn Tree.replace(edit self, list: ListId, at: Int, take value: T) fails Refus
   item = @item_at(list, at) else fail :no_such_position(at)
   proof is_older(self, list, item)
   @layers[list.index].replace(item, value)
+  proof no_removal_goes_stale(@shape, old @layers, @layers)
   proof nothing_to_pass_down(old self, self, list, item)
 }
 
@@ -609,6 +630,7 @@ pub fn Tree.move(edit self, list: ListId, from: Int, to: Int) fails Refusal {
   if not 0 <= to < @size(list) { fail :no_such_position(to) }
   swap = @layers[list.index].move(from, to, item)
   pass_down(@shape, edit @layers, list, swap)
+  proof no_removal_goes_stale(@shape, old @layers, @layers)
   proof values_stay(@shape, old @layers, @layers, list, item)
   proof same_values(@shape, old @layers, @layers, item)
 }
@@ -623,6 +645,7 @@ fn Tree.add(edit self, list: ListId, at: Int, take value: T) -> ItemId {
   @items_made = one_more(@items_made)
   insertion = @layers[list.index].insert(at, item, value)
   pass_down(@shape, edit @layers, list, insertion)
+  proof no_removal_goes_stale(@shape, old @layers, @layers)
   proof values_stay(@shape, old @layers, @layers, list, item)
   prove every below: ListId {
     if @shape.is_below(below, list) { @shares(below, list, item) }
@@ -642,6 +665,7 @@ fn Tree.take_out(
 ) -> List<Override> {
   proved require @has_list(list) and can_edit(@items(list), :removed(at, item))
   proved require is_override or not @layers[list.index].order.parent.has(item)
+  proved require not is_override or is_above(@shape, @layers, list, item)
 
   claim @items(list) == removed((old self).items(list), at)
   claim @is_edit_of(old self, list, item, item) and reports(old @layers, @layers, result)
@@ -654,12 +678,18 @@ fn Tree.take_out(
   }
 
   proof is_older(self, list, item)
+  is_still_above = @is_above(list, item)
   removal = @layers[list.index].remove(at, item, is_override)
   orphans = pass_down(@shape, edit @layers, list, removal)
   spec passed = @layers
-  if not @is_above(list, item) { forget_removals(@shape, edit @layers, list, item) }
+  proof values_stay(@shape, old @layers, @layers, list, item)
+  if not is_still_above { forget_removals(@shape, edit @layers, list, item) }
   proof same_values(@shape, passed, @layers, item)
   proof values_stay(@shape, old @layers, @layers, list, item)
+  prove has_no_stale_removals(@shape, @layers) by {
+    if is_still_above { no_removal_goes_stale(@shape, old @layers, @layers) }
+  }
+
   orphans
 }
 

@@ -240,6 +240,18 @@ spec fn is_above<T: Owned>(shape: Shape, layers: [Layer<T>], list: ListId, item:
   shape.parent_of(list) is some(parent) and value_in(shape, layers, parent, item) is not none
 }
 
+spec fn has_no_stale_removals<T: Owned>(shape: Shape, layers: [Layer<T>]) -> Bool {
+  opaque
+
+  every list: ListId {
+    every item: ItemId {
+      if list.index < layers.size and layers[list.index].has_removed(item) {
+        is_above(shape, layers, list, item)
+      }
+    }
+  }
+}
+
 // Whether a list's differences are sound, and are differences from what its parent has now.
 spec fn fits<T: Owned>(shape: Shape, layers: [Layer<T>], list: ListId) -> Bool {
   list.index < layers.size

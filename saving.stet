@@ -34,7 +34,7 @@ fn Tree.saved_list<T: Owned + Copy>(self, list: ListId) -> SavedList<T> {
 }
 
 fn Tree.from_saved(take whole: Saved<T>) -> Tree<T> fails BadText {
-  proved require not whole.lists.is_empty()
+  proved require not whole.lists.is_empty() and whole.items_made >= 0
 
   claim if succeeds { result.is_saved_as(whole) }
 
@@ -82,6 +82,7 @@ fn Tree.load_list(edit self, number: Int, take list: SavedList<T>) fails Fault {
     else fail Fault { reason: "has list {parent_number} as its parent, which isn't an older list" }
   @layers.push(@load_layer(parent, list))
   _ = @shape.add(parent)
+  proof older_lists_keep_their_values(old @shape, old @layers, @shape, @layers)
 }
 
 // Checks that a list's saved differences are differences from this parent.

@@ -24,10 +24,10 @@ proof fn has_no_value<T: Owned>(shape: Shape, layers: [Layer<T>], list: ListId, 
 proof fn is_older<T: Owned>(tree: Tree<T>, list: ListId, item: ItemId) {
   require tree.has_list(list)
 
-  claim if tree.items(list).has(item) { Int(item) < tree.items_made }
+  claim if tree.items(list).has(item) { 0 <= Int(item) < tree.items_made }
 
   has_a_value(tree.shape, tree.layers, list, item)
-  if Int(item) >= tree.items_made { has_no_value(tree.shape, tree.layers, list, item) }
+  if not 0 <= Int(item) < tree.items_made { has_no_value(tree.shape, tree.layers, list, item) }
 }
 
 // Whether `below` has each list from `list` up to just below `top`, and none of them placed the
@@ -241,6 +241,145 @@ proof fn loses_just_a_removal<T: Owned>(before: Tree<T>, after: Tree<T>, removal
 
   inherited_items(was.order, removal.item)
   inherited_items(now.order, removal.item)
+}
+
+// Whether each item that a list gave a value to is still in that list, or in an ancestor.
+spec fn loses_no_item<T: Owned>(shape: Shape, before: [Layer<T>], after: [Layer<T>]) -> Bool {
+  before.size == after.size and every list: ListId {
+    every item: ItemId {
+      if list.index < after.size and before[list.index].value(item) is not none {
+        after[list.index].has(item) or is_above(shape, after, list, item)
+      }
+    }
+  }
+}
+
+proof fn keeps_a_value<T: Owned>(
+  shape: Shape,
+  before: [Layer<T>],
+  after: [Layer<T>],
+  list: ListId,
+  item: ItemId,
+) {
+  require is_in_step(shape, after), loses_no_item(shape, before, after), shape.has(list)
+  decreases list.index
+
+  claim value_in(shape, before, list, item) is none
+    or value_in(shape, after, list, item) is not none
+
+  has_a_value(shape, after, list, item)
+  if shape.parent_of(list) is some(parent) { keeps_a_value(shape, before, after, parent, item) }
+}
+
+proof fn no_removal_goes_stale<T: Owned>(shape: Shape, before: [Layer<T>], after: [Layer<T>]) {
+  require has_no_stale_removals(shape, before), is_in_step(shape, after)
+  require loses_no_item(shape, before, after)
+  require every list: ListId {
+    every item: ItemId {
+      if list.index < after.size and after[list.index].has_removed(item) {
+        before[list.index].has_removed(item) or is_above(shape, after, list, item)
+      }
+    }
+  }
+
+  claim has_no_stale_removals(shape, after)
+
+  prove every list: ListId {
+    every item: ItemId {
+      if is_above(shape, before, list, item) { is_above(shape, after, list, item) }
+    }
+  } by {
+    if shape.parent_of(list) is some(parent) { keeps_a_value(shape, before, after, parent, item) }
+  }
+}
+
+// Whether a tree's parts are those that it had, and one more list.
+spec fn has_one_more_list<T: Owned>(
+  was_shape: Shape,
+  before: [Layer<T>],
+  shape: Shape,
+  after: [Layer<T>],
+) -> Bool {
+  after.size == before.size + 1 and every list: ListId {
+    if list.index < before.size {
+      identical(after[list.index], before[list.index])
+        and shape.parent_of(list) == was_shape.parent_of(list)
+    }
+  }
+}
+
+proof fn same_value_in_older_list<T: Owned>(
+  was_shape: Shape,
+  before: [Layer<T>],
+  shape: Shape,
+  after: [Layer<T>],
+  list: ListId,
+  item: ItemId,
+) {
+  require has_one_more_list(was_shape, before, shape, after), list.index < before.size
+  decreases list.index
+
+  claim identical(value_in(shape, after, list, item), value_in(was_shape, before, list, item))
+
+  if shape.parent_of(list) is some(parent) {
+    same_value_in_older_list(was_shape, before, shape, after, parent, item)
+  }
+}
+
+proof fn older_lists_keep_their_values<T: Owned>(
+  was_shape: Shape,
+  before: [Layer<T>],
+  shape: Shape,
+  after: [Layer<T>],
+) {
+  require has_one_more_list(was_shape, before, shape, after)
+
+  claim every list: ListId {
+    every item: ItemId {
+      if list.index < before.size {
+        identical(value_in(shape, after, list, item), value_in(was_shape, before, list, item))
+      }
+    }
+  } by {
+    if list.index < before.size {
+      same_value_in_older_list(was_shape, before, shape, after, list, item)
+    }
+  }
+}
+
+// Whether each of a list's children is done, or waiting to be.
+spec fn has_queued_children(
+  shape: Shape,
+  done: SpecSet<ListId>,
+  pending: [ListId],
+  parent: ListId,
+) -> Bool {
+  every child: ListId {
+    if shape.parent_of(child) == parent { done.has(child) or pending.has(child) }
+  }
+}
+
+// A walk that only stops where a list has an item reaches every list that has nothing above it.
+proof fn is_visited<T: Owned>(
+  shape: Shape,
+  layers: [Layer<T>],
+  done: SpecSet<ListId>,
+  top: ListId,
+  list: ListId,
+  item: ItemId,
+) {
+  require layers.size == shape.size(), done.has(top)
+  require every other: ListId {
+    if done.has(other) and shape.has(other) and layers[other.index].value(item) is none {
+      has_queued_children(shape, done, [], other)
+    }
+  }
+
+  decreases list.index
+
+  claim if shape.is_below(list, top) { done.has(list) or is_above(shape, layers, list, item) }
+
+  if shape.parent_of(list) is some(parent) { is_visited(shape, layers, done, top, parent, item) }
 }
 
 // The next of a list's ancestors above `current` is the parent of that one.
