@@ -16,7 +16,9 @@ import ./items {
 import ./layer {
   Change, Layer, no_changes_equals_parent, same_changes_but, unchanged_keeps_own_work,
 }
-import ./order { Edit, Order, are_rows_over, inherited_items, inherited_position, same_rows }
+import ./order {
+  Edit, Order, are_rows_over, has_its_rows, inherited_items, inherited_position, same_rows,
+}
 import ./saved { Saved, SavedChange, SavedList }
 import ./shape { Shape }
 import ./sparse { Mark, Sparse, one_more }

@@ -18,7 +18,7 @@ part proofs/order
 
 import ./item_id { ItemId }
 import ./items { can_edit, edited, has_no_repeats, inserted, removed, swapped }
-import ./sparse { Sparse, blank_exists, has_first_mark }
+import ./sparse { Sparse, blank_exists, has_first_mark, marks_are_cells }
 
 pub type Order {
   pub readonly skipped: Sparse,

@@ -69,10 +69,14 @@ internal fn write<T: Owned + Json>(saved: Saved<T>) -> Text fails Unsavable {
 
 // Checks a text's version and its layout, but not the lists that it describes.
 internal fn parse<T: Owned + Json>(text: [u8]) -> Saved<T> fails BadText {
-  header = json.decode<Header>(text) catch e { fail :not_a_saved_tree("{e}") }
-  if header.version != version { fail :unknown_version(header.version) }
+  saved = json.decode_strict<Saved<T>>(text) catch wrong_layout {
+    // Another version may well have another layout.
+    header = json.decode<Header>(text) catch e { fail :not_a_saved_tree("{e}") }
+    if header.version != version { fail :unknown_version(header.version) }
+    fail :not_a_saved_tree("{wrong_layout}")
+  }
 
-  saved = json.decode_strict<Saved<T>>(text) catch e { fail :not_a_saved_tree("{e}") }
+  if saved.version != version { fail :unknown_version(saved.version) }
   if saved.lists.is_empty() { fail :not_a_saved_tree("it has no lists") }
   if not 0 <= saved.items_made <= max_items_made {
     fail :not_a_saved_tree("no tree could have made {saved.items_made} items")

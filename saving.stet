@@ -37,12 +37,21 @@ fn Tree.from_saved(take whole: Saved<T>) -> Tree<T> fails BadText {
   proved require not whole.lists.is_empty() and whole.items_made >= 0
 
   claim if succeeds { result.is_saved_as(whole) }
+  claim every original: Tree<T> {
+    if original.is_saved_as(whole) { succeeds }
+  }
 
   Saved { items_made, lists, .. } = take whole
   var tree = Tree<T> { shape: Shape.new(), layers: [Layer.new(0, proof_only([]))], items_made }
   for number, list in take lists {
     invariant tree.shape.size() == max(number, 1) and tree.items_made == items_made
     invariant tree.starts_as((old whole).lists, number)
+
+    prove every original: Tree<T> {
+      if original.is_saved_as(old whole) { tree.can_take(original, ListId.at(number), list) }
+    } by {
+      can_take_next_list(tree, original, (old whole).lists, number)
+    }
 
     tree.load_list(number, list) catch Fault(fault) { fail :impossible_tree(number, fault.reason) }
   }
@@ -56,6 +65,10 @@ type Fault { reason: Text }
 // The first list takes the place of the empty base.
 fn Tree.load_list(edit self, number: Int, take list: SavedList<T>) fails Fault {
   proved require @shape.size() == max(number, 1) and number >= 0
+
+  claim every original: Tree<T> {
+    if (old self).can_take(original, ListId.at(number), list) { succeeds }
+  }
 
   claim if succeeds {
     @shape.size() == number + 1
@@ -93,6 +106,10 @@ fn Tree.load_layer(self, parent: ListId?, take list: SavedList<T>) -> Layer<T> f
     @has_room_for(result, parent) and is_layer_saved_as(result, list)
   }
 
+  claim every layer: Layer<T> {
+    if @has_room_for(layer, parent) and is_layer_saved_as(layer, list) { succeeds }
+  }
+
   claim never panics
 
   (skipped, placed) = @load_rows(parent, list.skipped, list.placed)
@@ -110,6 +127,17 @@ fn Tree.load_layer(self, parent: ListId?, take list: SavedList<T>) -> Layer<T> f
       if named.has(done) and not _rest.has(done) {
         @allows(parent, done, changes.get(done), skipped.has(done), placed.has(done))
       }
+    }
+
+    prove every layer: Layer<T> {
+      if @has_room_for(layer, parent) and is_layer_saved_as(layer, old list) {
+        @allows(parent, item, changes.get(item), skipped.has(item), placed.has(item))
+      }
+    } by {
+      prove identical(layer.order.skipped, skipped), identical(layer.order.placed, placed)
+      prove identical(layer.changes.get(item), changes.get(item))
+      inherited_items(layer.order, item)
+      if parent is some(above) { is_older(self, above, item) }
     }
 
     @check_item(parent, item, changes.get(item), skips.has(item), places.has(item))
@@ -145,6 +173,16 @@ fn Tree.load_rows(
       and are_rows_over(result.0, result.1, items_above(@layers, parent))
   }
 
+  claim every order: Order {
+    if order.parent == items_above(@layers, parent)
+        and order.skipped.marks == skips
+        and order.placed.marks == places {
+      succeeds
+    }
+  } by {
+    has_its_rows(order)
+  }
+
   parent_size = if parent is some(above) { @size(above) } else { 0 }
   skipped = Sparse.of(parent_size, skips)
     else fail Fault { reason: "skips positions that are out of order, or outside its parent" }
@@ -178,6 +216,9 @@ fn Tree.load_rows(
 fn changes_by_item<T: Owned>(take entries: List<SavedChange<T>>) -> Map<ItemId, Change<T>>
     fails Fault {
   claim if succeeds { are_entries_of(entries, result) }
+  claim every map: Map<ItemId, Change<T>> {
+    if are_entries_of(entries, map) { succeeds }
+  }
 
   var changes = Map<ItemId, Change<T>>()
   for done, entry in take entries {

@@ -23,6 +23,9 @@ internal fn Sparse.of(size: Int, take marks: List<Mark>) -> Sparse? {
   require size >= 0
 
   claim if result is some(cells) { cells.size == size and cells.marks == marks }
+  claim every cells: Sparse {
+    if cells.size == size and cells.marks == marks { result is not none }
+  }
 
   for i, mark in marks {
     invariant is_in_order(marks[..i])

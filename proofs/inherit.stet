@@ -439,6 +439,35 @@ proof fn saved_alike<T: Owned>(
   }
 }
 
+// Whether a tree that's being loaded is ready for one of the lists of the tree that was saved.
+spec fn Tree.can_take(self, original: Tree<T>, list: ListId, saved_list: SavedList<T>) -> Bool {
+  original.is_list_saved_as(list, saved_list)
+    and @has_room_for(original.layers[list.index], original.shape.parent_of(list))
+}
+
+proof fn can_take_next_list<T: Owned>(
+  tree: Tree<T>,
+  original: Tree<T>,
+  lists: [SavedList<T>],
+  number: Size,
+) {
+  require tree.starts_as(lists, number), original.starts_as(lists, lists.size), number < lists.size
+  require tree.items_made == original.items_made
+
+  list = ListId.at(number)
+
+  claim tree.can_take(original, list, lists[number])
+
+  prove original.is_list_saved_as(list, lists[number])
+  if original.shape.parent_of(list) is some(parent) {
+    saved_alike(tree, original, lists, number, parent)
+  }
+
+  prove every item: ItemId { number > 0 or not original.layers[number].is_orphan(item) } by {
+    prove number > 0 or not is_orphan(original.layers, Override { list, item, kind: :orphan })
+  }
+}
+
 // These are for proved.stet, which can't look inside a tree.
 
 internal proof fn items_have_values<T: Owned>(tree: Tree<T>, list: ListId, item: ItemId) {

@@ -75,3 +75,10 @@ pub proof fn same_rows(a: Order, b: Order) {
     blank_exists(a.skipped, a.placed.blanks(at), a.skipped.size)
   }
 }
+
+pub proof fn has_its_rows(order: Order) {
+  claim are_rows_over(order.skipped, order.placed, order.parent)
+
+  marks_are_cells(order.skipped)
+  marks_are_cells(order.placed)
+}

@@ -44,6 +44,10 @@ pub proof fn has_first_mark(cells: Sparse) {
   if cells.marks.first() is some(mark) { prove cells.cell(mark.at) == mark.item }
 }
 
+pub proof fn marks_are_cells(cells: Sparse) {
+  claim every mark in cells.marks { cells.cell(mark.at) == mark.item }
+}
+
 proof fn rank_is(marks: [Mark], at: Int, index: Int) {
   require is_in_order(marks), 0 <= index <= marks.size
   require index == 0 or marks[index - 1].at < at
