@@ -44,6 +44,7 @@ fn Tree.from_saved(take whole: Saved<T>) -> Tree<T> fails BadText {
   Saved { items_made, lists, .. } = take whole
   var tree = Tree<T> { shape: Shape.new(), layers: [Layer.new(0, proof_only([]))], items_made }
   for number, list in take lists {
+    // The tree holds the lists so far, just as they were saved.
     invariant tree.shape.size() == max(number, 1) and tree.items_made == items_made
     invariant tree.starts_as((old whole).lists, number)
 
@@ -134,8 +135,6 @@ fn Tree.load_layer(self, parent: ListId?, take list: SavedList<T>) -> Layer<T> f
         @allows(parent, item, changes.get(item), skipped.has(item), placed.has(item))
       }
     } by {
-      prove identical(layer.order.skipped, skipped), identical(layer.order.placed, placed)
-      prove identical(layer.changes.get(item), changes.get(item))
       inherited_items(layer.order, item)
       if parent is some(above) { is_older(self, above, item) }
     }
@@ -147,8 +146,6 @@ fn Tree.load_layer(self, parent: ListId?, take list: SavedList<T>) -> Layer<T> f
     if skipped.has(item) or placed.has(item) or changes.has(item) {
       @allows(parent, item, changes.get(item), skipped.has(item), placed.has(item))
     }
-  } by {
-    prove named.has(item)
   }
 
   order = Order.of_rows(skipped, placed, proof_only(items_above(@layers, parent)))

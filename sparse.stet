@@ -28,7 +28,6 @@ internal fn Sparse.of(size: Int, take marks: List<Mark>) -> Sparse? {
   }
 
   for i, mark in marks {
-    invariant is_in_order(marks[..i])
     invariant every j in 0..i { j <= marks[j].at < size }
 
     if not 0 <= mark.at < size or (i > 0 and mark.at <= marks[i - 1].at) { return none }

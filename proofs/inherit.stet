@@ -434,9 +434,6 @@ proof fn saved_alike<T: Owned>(
 
   if a.shape.parent_of(list) is some(parent) { saved_alike(a, b, lists, count, parent) }
   same_rows(a.layers[list.index].order, b.layers[list.index].order)
-  prove every item: ItemId {
-    identical(a.layers[list.index].changes.get(item), b.layers[list.index].changes.get(item))
-  }
 }
 
 // Whether a tree that's being loaded is ready for one of the lists of the tree that was saved.

@@ -69,8 +69,6 @@ pub proof fn same_rows(a: Order, b: Order) {
 
   claim a.items == b.items, identical(a.skipped, b.skipped), identical(a.placed, b.placed)
 
-  prove identical(a.skipped, b.skipped)
-  prove identical(a.placed, b.placed)
   prove every at in 0..a.items.size { a.items[at] == b.items[at] } by {
     blank_exists(a.skipped, a.placed.blanks(at), a.skipped.size)
   }
@@ -79,6 +77,5 @@ pub proof fn same_rows(a: Order, b: Order) {
 pub proof fn has_its_rows(order: Order) {
   claim are_rows_over(order.skipped, order.placed, order.parent)
 
-  marks_are_cells(order.skipped)
   marks_are_cells(order.placed)
 }
