@@ -218,8 +218,8 @@ pub fn survivors_keep_their_order(
   items_in(tree, mine).filter(item => item != gone) == before.filter(item => item != gone)
 }
 
-// Any tree can be saved and loaded again, unless it has made over 2^62 items. The loaded tree has
-// the same lists, ids, items, values and overrides.
+// The load accepts what any tree saves, and gives the same lists, ids, items, values and overrides.
+// This law leaves out the JSON text, since the json module makes no claims about a RawJson.
 pub fn a_loaded_tree_reads_the_same(
   tree: Tree<Int>,
   number: Int,
@@ -229,7 +229,7 @@ pub fn a_loaded_tree_reads_the_same(
 ) -> Bool {
   claim result
 
-  loaded = reloaded(tree) else return tree.item_numbered(1 << 62) is not none
+  loaded = reloaded(tree) else return false
   if loaded.list_numbered(number) != tree.list_numbered(number) { return false }
   if loaded.item_numbered(number) != tree.item_numbered(number) { return false }
   list = tree.list_numbered(number) else return true
@@ -289,12 +289,11 @@ pub fn saving_never_panics(tree: Tree<Int>) {
   _ = tree.save() catch _ { return }
 }
 
-// Returns none if the tree can't be saved, or its text can't be loaded.
+// Does what `save` and `load` do on either side of the text. Returns none if the load refuses.
 fn reloaded(tree: Tree<Int>) -> Tree<Int>? {
-  claim if result is some(loaded) { loaded.is_same_as(tree) }
-  claim result is not none or tree.item_numbered(1 << 62) is not none
+  claim result is some(loaded) and loaded.is_same_as(tree)
 
-  loaded = Tree<Int>.load(tree.save()) catch _ { return none }
+  loaded = Tree<Int>.from_saved(tree.to_saved()) catch _ { return none }
   proof same_if_saved_alike(loaded, tree)
   loaded
 }

@@ -3,7 +3,7 @@
 // Callers keep these texts for years. So any change to these types, or to the names in `Mark` and
 // `Change`, needs a new version.
 
-import json { Json }
+import json { Json, RawJson }
 
 import ./item_id { ItemId }
 import ./layer { Change }
@@ -27,6 +27,8 @@ pub data SavedList<T: Owned> {
 
 pub data SavedChange<T: Owned> { item: ItemId, change: Change<T> }
 
+// Only a `Saved<RawJson>` is written or read, and each value is converted by itself. `stet add`
+// rejects a package whose generic code writes or reads a `Saved<T>`.
 pub Saved<T: Owned + Json> is Json
 
 // All that the texts of different versions have to share.
@@ -59,17 +61,28 @@ Unsavable is Shown {
 }
 
 internal fn write<T: Owned + Json>(saved: Saved<T>) -> Text fails Unsavable {
-  text = json.encode_deep(saved) catch e { fail Unsavable { reason: "{e}" } }
+  text = json.encode(saved.map((_, value) => write_value(value)))
 
   // Some values can be written but not read, such as a very deep `json.Tree`. The caller has to
   // learn that now, while it still has the tree.
-  _ = json.decode_strict<Saved<T>>(text) catch e { fail Unsavable { reason: "{e}" } }
+  _ = parse<T>(text) catch e { fail Unsavable { reason: "{e}" } }
   text
 }
 
-// Checks a text's version and its layout, but not the lists that it describes.
+fn write_value<T: Json>(value: T) -> RawJson fails Unsavable {
+  text = json.encode_deep(value) catch e { fail Unsavable { reason: "{e}" } }
+  RawJson.read_json(text) else fail Unsavable { reason: "a value's form isn't JSON" }
+}
+
+// Checks a text's version, its layout and its values, but not the lists that it describes.
 internal fn parse<T: Owned + Json>(text: [u8]) -> Saved<T> fails BadText {
-  saved = json.decode_strict<Saved<T>>(text) catch wrong_layout {
+  claim if succeeds { not result.lists.is_empty() and result.items_made >= 0 }
+
+  parse_layout(text).map((item, raw) => parse_value<T>(item, raw))
+}
+
+fn parse_layout(text: [u8]) -> Saved<RawJson> fails BadText {
+  saved = json.decode_strict<Saved<RawJson>>(text) catch wrong_layout {
     // Another version may well have another layout.
     header = json.decode<Header>(text) catch e { fail :not_a_saved_tree("{e}") }
     if header.version != version { fail :unknown_version(header.version) }
@@ -83,4 +96,36 @@ internal fn parse<T: Owned + Json>(text: [u8]) -> Saved<T> fails BadText {
   }
 
   saved
+}
+
+fn parse_value<T: Owned + Json>(item: ItemId, raw: RawJson) -> T fails BadText {
+  json.decode_strict<T>(raw.text()) catch e {
+    fail :not_a_saved_tree("item {item} has a bad value: {e}")
+  }
+}
+
+// Converts each value, and keeps all the rest.
+fn Saved.map<T: Owned, U: Owned, E>(self, convert: fn(ItemId, T) -> U fails E) -> Saved<U> fails E {
+  lists = @lists.map(list => SavedList {
+    parent: list.parent,
+    skipped: list.skipped,
+    placed: list.placed,
+    changes: list.changes.map(entry => entry.map(convert)),
+  })
+
+  Saved { version: @version, items_made: @items_made, lists }
+}
+
+fn SavedChange.map<T: Owned, U: Owned, E>(
+  self,
+  convert: fn(ItemId, T) -> U fails E,
+) -> SavedChange<U> fails E {
+  change: Change<U> = match @change {
+    :added(value) => :added(convert(@item, value))
+    :replaced(value) => :replaced(convert(@item, value))
+    :orphaned(value) => :orphaned(convert(@item, value))
+    :removed => :removed
+  }
+
+  SavedChange { item: @item, change }
 }

@@ -10,7 +10,7 @@ pub fn Tree.load<T: Owned + Json>(text: [u8]) -> Tree<T> fails BadText {
   Tree<T>.from_saved(saved.parse<T>(text))
 }
 
-fn Tree.to_saved<T: Owned + Copy>(self) -> Saved<T> {
+internal fn Tree.to_saved<T: Owned + Copy>(self) -> Saved<T> {
   claim @is_saved_as(result) and result.version == saved.version
 
   lists = List.filled_by(@shape.size(), index => @saved_list(ListId.at(index)))
@@ -33,7 +33,7 @@ fn Tree.saved_list<T: Owned + Copy>(self, list: ListId) -> SavedList<T> {
   }
 }
 
-fn Tree.from_saved(take whole: Saved<T>) -> Tree<T> fails BadText {
+internal fn Tree.from_saved(take whole: Saved<T>) -> Tree<T> fails BadText {
   proved require not whole.lists.is_empty() and whole.items_made >= 0
 
   claim if succeeds { result.is_saved_as(whole) }

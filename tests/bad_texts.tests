@@ -31,6 +31,8 @@ test "a text that's cut short anywhere isn't a saved tree" {
 
 test "a text whose values are of the wrong kind isn't a saved tree" {
   expect Tree<Int>.load(sample()) fails :not_a_saved_tree(_)
+  value = each("7", "null", `"\ud800"`, "[".repeat(10_000) + "]".repeat(10_000))
+  expect refusal(`"x"`, value).starts_with("this isn't a saved tree: item 3 has a bad value: ")
 }
 
 test "other text isn't a saved tree" {

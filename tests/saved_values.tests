@@ -27,6 +27,12 @@ test "records come back, even those that hold others" {
   expect reloaded(steps) == steps
 }
 
+test "a record that's a hundred deep comes back" {
+  var step = Step { title: "" }
+  for _ in 0..100 { step = Step { title: "", parts: [step] } }
+  expect reloaded([step]) == [step]
+}
+
 test "a record with a field that the type lacks is refused, and not loaded without it" {
   text = Tree<Step>.new([Step { title: "Close", minutes: 2 }]).save()
   expect Tree<Step>.load(text.replace("minutes", "hours")) fails :not_a_saved_tree(_)
