@@ -50,6 +50,9 @@ demo/main.stet is a longer program, which also shows where each item came from.
 | `revert(override)` | Drops an override. |
 | `promote(override)` | Makes it in the parent instead, unless the parent's own override is in the way. The list itself reads as it did. |
 | `orphans()`, `keep(orphan)` | Lists the tree's orphans, and accepts one as an addition. |
+| `save()`, `Tree<T>.load(text)` | Turns the whole tree into JSON text, and that text into a new tree. |
+| `list.number()`, `item.number()` | Writes an id down as a whole number. Lists are numbered from 0 in the order they were made, and so are items. |
+| `list_numbered(number)`, `item_numbered(number)` | Gives the id for a number, or none if the tree has never given it out. |
 
 An edit with a bad position, or of an override that no longer exists, fails with a `Refusal` and changes nothing. So do these promotions:
 
@@ -58,7 +61,7 @@ An edit with a bad position, or of an override that no longer exists, fails with
 
 Their refusal is `:in_the_way(override)`, which gives the parent's override, so that you can show it, revert it or, if it's an orphan, keep it. A kept orphan is an addition, and isn't in the way. Any other promotion goes ahead, over whatever change the parent has made to that item.
 
-A list's or an item's id only means something in the tree that it came from, and in copies that were made after it was given out. So if you undo by going back to a copy, drop the newer ids. In any other tree an id may name a different list or item, which isn't detected, and a `ListId` that names nothing there panics.
+A list's or an item's id only means something in the tree that it came from, and in copies that were made or saved after it was given out. So if you undo by going back to a copy or an older text, drop the newer ids. In any other tree an id may name a different list or item, which isn't detected, and a `ListId` that names nothing there panics.
 
 ## How edits flow down
 
@@ -68,27 +71,84 @@ A list's or an item's id only means something in the tree that it came from, and
 
 NOTES.md has the finer points.
 
+## Saving and loading
+
+`save` returns JSON text for you to store, and `load` makes a tree from it that goes on just as the saved one would. The package touches no files. The values need a JSON form, and to be saved they must be `Copy`, as texts, numbers and records of them are.
+
+```stet
+import you/inherit { Tree }
+
+fn main() {
+  var tree = Tree<Text>.new(["a", "b"])
+  branch = tree.derive(tree.base())
+  tree.replace(branch, 0, "A")
+  _ = tree.remove(branch, 1)
+  tree.push(branch, "x")
+  (text, number) = (tree.save(), branch.number())
+
+  // In a later run:
+  loaded = Tree<Text>.load(text)
+  if loaded.list_numbered(number) is some(list) { Console.print(loaded.values(list).join(", ")) }
+  // A, x
+}
+```
+
+This is that text, with line breaks added:
+
+```json
+{"version":1,"items_made":3,"lists":[
+  {"skipped":[],
+   "placed":[{"at":0,"item":0},{"at":1,"item":1}],
+   "changes":[{"item":0,"change":{"added":"a"}},{"item":1,"change":{"added":"b"}}]},
+  {"parent":0,
+   "skipped":[{"at":1,"item":1}],
+   "placed":[{"at":1,"item":2}],
+   "changes":[{"item":0,"change":{"replaced":"A"}},{"item":1,"change":"removed"},
+              {"item":2,"change":{"added":"x"}}]}]}
+```
+
+| Member | What it holds |
+|-|-|
+| `items_made` | How many item numbers have been given out, so it's also the next one. |
+| `lists` | Every list, at the position that is its number. |
+| `parent` | The number of an older list. The base has none, and is written as additions to an empty list. |
+| `skipped` | The parent's items that this list has removed or moved, at their positions in the parent, in order. |
+| `placed` | The items that this list has added, moved or has as orphans, at their positions in this list, in order. The parent's items that aren't skipped fill the gaps. |
+| `changes` | At most one for an item: `{"added":value}`, `{"replaced":value}`, `{"orphaned":value}` or `"removed"`. A removal of an item that the parent lacks just now is only here. |
+
+`load` refuses a bad text with a `BadText`, which prints its reason in plain words. It repairs nothing, but an edited text loads if it describes a sound tree.
+
+- `:not_a_saved_tree(reason)`: it's empty, cut short, not JSON or wrongly laid out, or its values are of the wrong kind.
+- `:unknown_version(version)`: its version isn't 1.
+- `:impossible_tree(list, reason)`: the list with that number can't be as the text says.
+
+`save` fails with `Unsavable` if a value couldn't be loaded again, as when it's nested too deeply for the `json` module. So you find out while you still have the tree.
+
 ## Speed
 
 `get` makes a few binary searches and a hash lookup for each level above the list. `position_of` and `origin` search the overrides of the list and its ancestors one by one, and `position_of` searches the base's items too. An edit takes time in proportion to the list's depth and its own overrides (or the base's items), plus the lists below it and their overrides. With a million items and three levels, bench/main.stet measured under 2 µs for a `get`. An edit of the base took about 1 ms, both there and with 10,000 branches of 1,000 items.
 
 So a call for each override takes time in proportion to the square of their number. Reverting all of a list's overrides took 0.6 s for 37,500 of them, and 13 s for 150,000.
 
+A million short texts with three levels took under a second to save, and the same to load, as 77 MB of text. Loading costs about a `get` for each override, so it's slower when a very deep chain has overrides all the way down: 10,000 levels took 0.5 s with one addition each, and 6 s with nine.
+
 ## What's proved
 
-These hold for every tree that the calls can build, of any size and depth. proved.stet states the main ones by the public calls alone, and the rest are claims on the methods, in the terms of rules.stet.
+These hold for every tree that the calls can build or load, of any size and depth. proved.stet states the main ones by the public calls alone, and the rest are claims on the methods, in the terms of rules.stet.
 
 - **A list without overrides equals its parent,** in its items, their order and their values.
 - **A list reads and edits as an ordinary one.** `insert`, `push`, `remove`, `replace` and `move` do just what they would to a `List`, and change no other item's value in any list. A list that isn't the edited one or below it doesn't change. No list has an item twice, and no id is given out twice.
 - **Edits flow down.** A new item appears in every list below. An item that a list hasn't added, removed or replaced is there just when its parent has it, with the parent's value. The parent's items that it hasn't moved come in the parent's order.
 - **Additions stay attached.** Whatever another list does, an addition comes just after the same item, or stays at the front, unless that item has gone. After a `remove` in any list, every list's other items keep their order, so the addition then follows the nearest earlier survivor. A promotion counts as an edit of the parent too.
-- **A list's own work is never lost.** A value that it added or replaced stays in it, and an item that it removed stays out, until a call edits that item in that list, or promotes a child's override of it. The removal lasts while any ancestor has the item, and no ancestor's edit ends a move while the parent has the item.
+- **A list's own work is never lost.** A value that it added or replaced stays in it, and an item that it removed stays out, until a call edits that item in that list, or promotes a child's override of it. The removal lasts while any ancestor has the item, and is forgotten once none has. No ancestor's edit ends a move while the parent has the item.
 - **No call on another list takes away an orphan or a replaced item,** not even a child's promotion. An orphan stays in its list with its value, and stays reported unless its original comes back. An item that a list has replaced stays in it, though a child's promoted replacement changes its value.
 - **Every orphan is reported.** If a replacement's original disappears, the call that caused it returns the orphan. `remove`, `revert` and `promote` return just the new orphans, and the other calls make none. `orphans()` has every orphan, which stays one until a call edits or promotes that item there, or its original comes back.
 - **Promoting an override never changes how the list reads,** and nor does `keep`. `promote` and `revert` drop that override and no other of the list's, and `revert` leaves the list's other items in their order. Doing either to a move changes no value in any list, and doing it to a replacement changes no list's order.
 - **A call that's refused changes nothing,** and a call is refused just when its position or its override is bad, or it's one of the two kinds of promotion above. That refusal gives the parent's override that's in the way.
 - **The reads are right.** `size`, `get`, `values`, `item_at`, `position_of`, `value_of`, `origin`, `overrides` and `has_override` all agree with the lists described above.
 - **Only differences are stored.** All that a derived list keeps about an item belongs to one of its overrides.
+- **What's saved is enough to rebuild the tree.** It's each list's parent and differences, and the count of items. The load accepts that from any tree, and the new tree stores the same differences. It gives the same ids for the same numbers, and has the same parents, items, values, overrides and orphans. Writing that as JSON text and reading it back is only tested.
+- **No text crashes the load,** and any tree that it gives keeps all of these rules. No tree crashes the save.
 - **Every call on a tree's own lists ends, and no read of them panics.** An edit can only panic at one of two run-time checks: that a `ListId` is in the tree, and that a count of items stays below 2^63.
 
 The proofs are checked for lists of Int, and for the calls that the demo makes, of Text. They don't cover running out of memory, or say how long a call takes.
@@ -97,8 +157,11 @@ These are only tested:
 
 - Just where a promoted or reverted item ends up among the added, moved and removed items beside it, and that the lists below a promoting list also read as they did.
 - That an item which is moved back to its place follows the parent again.
-- That a removal is forgotten once no ancestor has the item, and is remembered when a list removes an item that only a higher ancestor still has, or has such a removal promoted to it.
+- That a removal is remembered when a list removes an item that only a higher ancestor still has, or has such a removal promoted to it.
 - That an edit of a tree's own list passes the check of its `ListId`.
 - Which `Refusal` a bad call other than `promote` gets, the text of the `:in_the_way` refusal, and that `overrides` and `orphans` come in order, with no repeats.
+- That the JSON text carries all that's saved, for Int and for other kinds of values.
+- That a loaded tree gives the same origins and order of children, answers later edits as the saved one would, and saves as the same text.
+- Which refusal a bad text gets, its words and the list that it names, and that nothing in an edited text is dropped on the way in.
 
-Besides examples, the tests run generated histories. After each step they check the rules in NOTES.md, compare every list with a plain model, and make every kind of bad call. The speeds above are only measured.
+Besides examples, the tests run generated histories. After each step they check the rules in NOTES.md, compare every list with a plain model, and make every kind of bad call. Other histories reload one of two twin trees after every step, and compare them. Damaged and edited texts have to be refused, or give a sound tree. test/large_trees.stet reloads the largest trees, and test/add_package.sh adds the package to a new program. The speeds above are only measured.

@@ -1,8 +1,8 @@
 // The package's promises, as a user would check them. This file is only here for its proofs, and
 // the package's users can't import it.
 //
-// Each law only uses a tree's public calls, so it doesn't share a slip in the terms of rules.stet.
-// Each holds for every tree that those calls can build.
+// Each law only reads a tree by its public calls, so it doesn't share a slip in the terms of
+// rules.stet. Each holds for every tree that those calls can build or load.
 
 import ./inherit {
   ItemId, Kind, ListId, Override, Tree, is_inherited_from, items_have_values, keeps_other_items,
