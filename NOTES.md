@@ -1,7 +1,7 @@
 # Notes
 
 ## Open questions about the spec
-None.
+- What should adopting a list do if the parent's own override is in the way of one of its promotions? The ticket for `adopt` doesn't say. For now the whole call is refused, and nothing changes. Promoting just the others would break rule 16, stopping partway would break rule 8, and overruling the parent would break rule 10 or 11.
 
 ## Rules that must always hold
 1. A list without overrides always equals its parent.
@@ -19,6 +19,8 @@ None.
 13. No text, however damaged, crashes the load, or gives a tree that breaks one of these rules. Nothing is repaired or dropped to make a text load.
 14. A saved tree holds only each list's differences from its parent.
 15. Every id means the same in the loaded tree, and an item's number is never given out again, even if the item had left every list before the save.
+16. Once a list has been adopted, it has no overrides, and its parent reads exactly as the list did: the same items, in the same order, with the same values.
+17. Adopting a list never changes how that list reads.
 
 ## Other rules
 - An orphan stays in its list, where it was, so a caller who ignores the report loses nothing.
@@ -34,6 +36,8 @@ None.
 - If its original comes back, an orphan is a replacement again, even if it was kept. It stays where it is, which counts as a move if the parent has it elsewhere.
 - A promotion is an edit of the parent. So a promoted replacement overwrites the parent's replacement or addition, a promoted removal removes the parent's addition, and a promoted addition or move can come between the parent's additions and their anchors. README.md says which promotions are refused.
 - A promoted addition or move goes just after the nearest earlier item that the list inherits in place, or to the front. Promoting an orphan puts the item back in the parent in the same way.
+- Adopting a list promotes its overrides one after another, in the order that `overrides` gives them, and the other lists follow each in turn. So a kept orphan whose original comes back is a replacement for the rest of the call, and a later promotion can come between it and its old anchor.
+- If several of the parent's overrides are in the way of an adoption, the refusal gives that of the oldest item.
 - An id from another tree isn't detected, as README.md warns.
 - A list stays where it was derived. There's no call to delete a list or give it another parent.
 - The saved text depends only on what the tree holds, and not on the order of the edits that led there.
