@@ -399,12 +399,8 @@ pub fn Tree.promote(edit self, override: Override) -> List<Override> fails Refus
   claim @keeps_to_its_kind(old self, override.kind)
 
   if not @has_override(override) { fail :no_such_override }
+  if @in_the_way_of(override) is some(own) { fail :in_the_way(own) }
   parent = @parent(override.list) else panic("the base has no overrides")
-  orphan = Override { list: parent, item: override.item, kind: :orphan }
-  replacement = Override { ..orphan, kind: :replacement }
-  if override.kind is :removal | :replacement and @has_override(orphan) { fail :in_the_way(orphan) }
-  if override.kind is :removal and @has_override(replacement) { fail :in_the_way(replacement) }
-
   match override.kind {
     :addition | :orphan => @promote_addition(override, parent)
     :removal => return @promote_removal(override, parent)
@@ -432,6 +428,16 @@ pub fn Tree.keep(edit self, orphan: Override) fails Refusal {
   proof no_removal_goes_stale(@shape, old @layers, @layers)
   proof nothing_to_pass_down(old self, self, orphan.list, orphan.item)
   proof same_values(@shape, old @layers, @layers, orphan.item)
+}
+
+// Returns the parent's own replacement or orphan that promoting an override would discard.
+fn Tree.in_the_way_of(self, override: Override) -> Override? {
+  claim every own: Override { (result == own) == @is_in_the_way(own, override) }
+
+  orphan = Override { list: try @parent(override.list), item: override.item, kind: :orphan }
+  replacement = Override { ..orphan, kind: :replacement }
+  if override.kind is :removal | :replacement and @has_override(orphan) { return orphan }
+  if override.kind is :removal and @has_override(replacement) { replacement } else { none }
 }
 
 fn Tree.promote_addition(edit self, override: Override, parent: ListId) {
