@@ -411,6 +411,25 @@ pub fn Tree.promote(edit self, override: Override) -> List<Override> fails Refus
   []
 }
 
+// Promotes all of a list's overrides, in the order that `overrides` gives them, so that its parent
+// reads as it does. The orphans that this makes in other lists are returned, in the order that
+// `orphans` gives them. If any of the promotions would be refused, none is made.
+pub fn Tree.adopt(edit self, list: ListId) -> List<Override> fails Refusal {
+  overrides = @overrides(list)
+
+  // No promotion puts anything in the way of a later one, so they can all be checked first.
+  for override in overrides {
+    if @in_the_way_of(override) is some(own) { fail :in_the_way(own) }
+  }
+
+  var orphans = List<Override>()
+  for override in overrides { orphans.append(@promote(override)) }
+
+  // The sort is stable, so each list's orphans stay in the order of their items.
+  orphans.sort_by(orphan => orphan.list.index)
+  orphans
+}
+
 // Accepts an orphan as an addition of its list, so that it's no longer reported.
 pub fn Tree.keep(edit self, orphan: Override) fails Refusal {
   claim fails == not ((old self).holds(orphan) and orphan.kind == :orphan)

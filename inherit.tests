@@ -42,4 +42,7 @@ test "values are moved, and never copied" {
   item = tree.push(branch, Token { number: 7 })
   _ = tree.promote(Override { list: branch, item, kind: :addition })
   expect tree.get(tree.base(), 0)?.number == 7
+  tree.replace(branch, 0, Token { number: 8 })
+  _ = tree.adopt(branch)
+  expect tree.get(tree.base(), 0)?.number == 8
 }

@@ -1,0 +1,150 @@
+import inherit { ListId, Override, Tree }
+
+import ./lists { differences, first_override, three_levels, word, words }
+
+// Returns a company's list a b c d, and a branch that reads d a x B.
+fn one_of_each_change() -> (Tree<Char>, ListId, ListId) {
+  var tree = Tree<Char>.new("abcd".char_list())
+  company = tree.base()
+  branch = tree.derive(company)
+  tree.insert(branch, 1, 'x')
+  tree.replace(branch, 2, 'B')
+  _ = tree.remove(branch, 3)
+  tree.move(branch, 3, 0)
+  (tree, company, branch)
+}
+
+test "an adopted list has no overrides, keeps its ids, and follows its parent" {
+  var (tree, company, branch) = one_of_each_change()
+  expect word(tree, branch) == "daxB"
+  expect tree.adopt(branch).is_empty()
+  expect words(tree, [company, branch]) == "daxB daxB" and tree.overrides(branch).is_empty()
+  expect tree.item_at(company, 2)?.number() == 4 and tree.item_at(branch, 2)?.number() == 4
+  var later = copy tree
+  expect later.push(company, 'y').number() == 5
+
+  _ = tree.remove(company, 1)
+  expect words(tree, [company, branch]) == "dxB dxB"
+}
+
+test "the changes flow down to the other lists, whose new orphans come in the tree's order" {
+  var tree = Tree<Char>.new("abcd".char_list())
+  company = tree.base()
+  first = tree.derive(company)
+  second = tree.derive(company)
+  third = tree.derive(company)
+  for _ in 0..2 { _ = tree.remove(first, 1) }
+  tree.move(first, 0, 1)
+  tree.replace(second, 2, 'C')
+  tree.insert(second, 1, 'y')
+  tree.replace(third, 1, 'B')
+
+  reported = tree.adopt(first)
+  expect words(tree, [company, first, second, third]) == "da da Cday Bda"
+  expect reported == [first_override(tree, second, :orphan), first_override(tree, third, :orphan)]
+  expect reported.map(orphan => tree.value_of(orphan.list, orphan.item) else ' ') == ['C', 'B']
+
+  text = tree.save()
+  expect tree.adopt(first).is_empty() and tree.save() == text
+}
+
+test "one list's new orphans come oldest item first, without those that were waiting" {
+  var (tree, company, region, _) = three_levels("abcd")
+  other = tree.derive(company)
+  for at, letter in ['A', 'B', 'C'] { tree.replace(other, at, letter) }
+  tree.move(company, 0, 3)
+  waiting = tree.remove(company, 0)
+  _ = tree.remove(region, 0)
+  _ = tree.remove(region, 1)
+
+  reported = tree.adopt(region)
+  expect words(tree, [company, other]) == "d BCdA"
+  expect reported.map(orphan => orphan.item.number()) == [0, 2]
+  expect tree.orphans() == [reported[0], waiting[0], reported[1]]
+}
+
+test "the changes go up one level, and become the parent's own" {
+  var (tree, company, region, branch) = three_levels("abc")
+  kiosk = tree.derive(branch)
+  tree.push(region, 'r')
+  tree.replace(region, 0, 'A')
+  tree.replace(branch, 0, 'Z')
+  _ = tree.remove(branch, 3)
+  _ = tree.remove(branch, 1)
+  tree.push(branch, 'x')
+  tree.insert(kiosk, 1, 'k')
+
+  expect tree.adopt(branch).is_empty()
+  expect words(tree, [company, region, branch, kiosk]) == "abc Zcx Zcx Zkcx"
+  expect differences(tree, region) == [(:replacement, 'Z'), (:removal, 'b'), (:addition, 'x')]
+
+  expect tree.adopt(region).is_empty()
+  expect words(tree, [company, region, branch, kiosk]) == "Zcx Zcx Zcx Zkcx"
+}
+
+test "an adopted orphan brings the original back for the other lists" {
+  var (tree, company, first, _) = three_levels("abc")
+  second = tree.derive(company)
+  tree.replace(first, 1, 'P')
+  tree.replace(second, 1, 'Q')
+  expect tree.remove(company, 1).size == 2
+
+  expect tree.adopt(first).is_empty()
+  expect words(tree, [company, first, second]) == "aPc aPc aQc"
+  expect differences(tree, second) == [(:replacement, 'Q')] and tree.orphans().is_empty()
+}
+
+test "overrides are adopted even if the list already reads as its parent does" {
+  var (tree, company, region, branch) = three_levels("abc")
+  _ = tree.remove(branch, 2)
+  _ = tree.remove(region, 2)
+  for _ in 0..2 { tree.move(branch, 0, 1) }
+  expect words(tree, [region, branch]) == "ab ab" and tree.overrides(branch).size == 2
+
+  expect tree.adopt(branch).is_empty()
+  expect tree.overrides(branch).is_empty() and differences(tree, region) == [(:removal, 'c')]
+  _ = tree.revert(first_override(tree, region, :removal))
+  expect words(tree, [company, region, branch]) == "abc abc abc"
+}
+
+test "adopting the base, or a list without overrides, changes nothing" {
+  var (tree, company, _) = one_of_each_change()
+  list = if each(true, false) { company } else { tree.derive(company) }
+  text = tree.save()
+  expect tree.adopt(list).is_empty() and tree.save() == text
+}
+
+test "nothing is adopted while any of the parent's overrides is in the way" {
+  var (tree, company, region, branch) = three_levels("abcd")
+  tree.replace(branch, 0, 'A')
+  tree.replace(branch, 3, 'D')
+  for _ in 0..2 { _ = tree.remove(branch, 1) }
+  tree.push(branch, 'x')
+  for at, letter in ['R', 'S', 'T'] { tree.replace(region, at + 1, letter) }
+  for _ in 0..2 { _ = tree.remove(company, 2) }
+  expect differences(tree, region) == [(:replacement, 'R'), (:orphan, 'S'), (:orphan, 'T')]
+
+  // They're given oldest first, and each can be dealt with in turn.
+  for own in tree.overrides(region) {
+    text = tree.save()
+    expect tree.adopt(branch) fails :in_the_way(own)
+    expect tree.save() == text
+    if own.kind == :orphan { tree.keep(own) } else { _ = tree.revert(own) }
+  }
+
+  expect tree.adopt(branch).is_empty()
+  expect words(tree, [company, region, branch]) == "ab ADx ADx"
+}
+
+test "a kept orphan whose original is adopted follows the parent from then on" {
+  var (tree, company, first, _) = three_levels("ab")
+  second = tree.derive(company)
+  tree.replace(first, 1, 'P')
+  tree.replace(second, 1, 'Q')
+  tree.keep(tree.remove(company, 1)[1])
+  tree.insert(first, 1, 'x')
+
+  expect tree.adopt(first).is_empty()
+  expect words(tree, [company, second]) == "axP axQ"
+  expect differences(tree, second) == [(:replacement, 'Q')]
+}
