@@ -3,7 +3,7 @@
 import inherit { ItemId, ListId, Origin, Override, Tree }
 import random
 
-pub type Verb = derive | insert | remove | replace | move | revert | promote | keep
+pub type Verb = derive | insert | remove | replace | move | revert | promote | adopt | keep
 
 // The numbers pick a list, and positions or an override in it.
 pub data Step { verb: Verb, list: u8, first: u8, second: u8 }
@@ -16,6 +16,7 @@ pub type Action =
   | move(Int, Int)
   | revert(Override)
   | promote(Override)
+  | adopt
   | keep(Override)
 
 // Few lists and few items make it likely that two lists override the same item.
@@ -47,14 +48,16 @@ pub fn World.choose(edit self, step: Step) -> (ListId, Action)? {
     :move => :move(try pick(positions, step.first), try pick(positions, step.second))
     :revert => :revert(try pick(overrides, step.first))
     :promote => :promote(try pick(overrides, step.first))
+    // This is rarer than the others, so that overrides have time to pile up.
+    :adopt => if step.first % 4 == 0 { :adopt } else { return none }
     :keep => :keep(try pick(overrides.filter(override => override.kind == :orphan), step.first))
   }
 
   (list, action)
 }
 
-// Returns the orphans that the call reported. A promotion fails if the parent's override is in its
-// way.
+// Returns the orphans that the call reported. A promotion or an adoption fails if the parent's
+// override is in its way.
 pub fn World.apply(edit self, list: ListId, action: Action) -> List<Override> {
   match action {
     :derive => @lists.push(@tree.derive(list))
@@ -64,6 +67,7 @@ pub fn World.apply(edit self, list: ListId, action: Action) -> List<Override> {
     :move(from, to) => @tree.move(list, from, to)
     :revert(override) => return @tree.revert(override)
     :promote(override) => return @tree.promote(override)
+    :adopt => return @tree.adopt(list)
     :keep(orphan) => @tree.keep(orphan)
   }
 
@@ -73,7 +77,7 @@ pub fn World.apply(edit self, list: ListId, action: Action) -> List<Override> {
 // Generated lists of steps are mostly short, and some cases take a dozen steps to set up.
 pub fn long_history(seed: Int) -> List<Step> {
   var rng = random.new(u64(seed))
-  List.filled_by(120, _ => Step {
+  List.filled_by(135, _ => Step {
     verb: Verb.all[rng.below(Verb.all.size)],
     list: u8(rng.below(256)),
     first: u8(rng.below(256)),

@@ -1,5 +1,6 @@
 import inherit { ListId, Override, Tree }
 
+import ./actions { Step, World, long_history }
 import ./lists { differences, first_override, three_levels, word, words }
 
 // Returns a company's list a b c d, and a branch that reads d a x B.
@@ -147,4 +148,49 @@ test "a kept orphan whose original is adopted follows the parent from then on" {
   expect tree.adopt(first).is_empty()
   expect words(tree, [company, second]) == "axP axQ"
   expect differences(tree, second) == [(:replacement, 'Q')]
+}
+
+test "adopting is promoting one by one in any history" (steps: List<Step>) {
+  _ = compare_history(steps)
+}
+
+test "adopting is promoting one by one in long histories" {
+  set_time_limit(120s)
+  var outcomes = Set<Outcome>()
+  for seed in 5000..5100 { outcomes.extend(compare_history(long_history(seed))) }
+  expect outcomes == Set.of(Outcome.all)
+}
+
+type Outcome = refused | no_orphans | one_orphan | several_orphans
+
+// After each step, this tries adopting every list, in a copy of the tree.
+fn compare_history(steps: [Step]) -> List<Outcome> {
+  var world = World.new(), outcomes = List<Outcome>()
+  for step in steps {
+    (list, action) = world.choose(step) else continue
+    _ = world.apply(list, action) catch :in_the_way(_) { continue }
+    for adopted in world.lists { outcomes.push(compare_with_loop(world.tree, adopted)) }
+  }
+
+  outcomes
+}
+
+fn compare_with_loop(tree: Tree<Int>, list: ListId) -> Outcome {
+  var adopted = copy tree, looped = copy tree
+  for override in tree.overrides(list) {
+    _ = looped.promote(override) catch refusal {
+      expect adopted.adopt(list) fails refusal
+      expect adopted.save() == tree.save()
+      return :refused
+    }
+  }
+
+  reported = adopted.adopt(list)
+  expect adopted.save() == looped.save()
+  expect reported == looped.orphans().filter(orphan => not tree.has_override(orphan))
+  match reported.size {
+    0 => :no_orphans
+    1 => :one_orphan
+    else => :several_orphans
+  }
 }

@@ -25,7 +25,13 @@ fn compare_history(steps: [Step]) {
   model.rebuild_all()
   for step in steps {
     (list, action) = world.choose(step) else continue
-    if action is :promote(override) and model.in_the_way_of(override) is some(own) {
+    promoted: List<Override> = match action {
+      :promote(override) => [override]
+      :adopt => model.overrides_in_order(list)
+      else => []
+    }
+
+    if promoted.filter_map(override => model.in_the_way_of(override)).first() is some(own) {
       expect world.apply(list, action) fails :in_the_way(own)
       continue
     }
@@ -39,6 +45,10 @@ fn compare_history(steps: [Step]) {
       :move(from, to) => model.move(list, model.lists[list].items[from], to)
       :revert(override) => model.revert(override)
       :promote(override) => model.promote(override)
+      :adopt => for override in promoted {
+        model.promote(override)
+        model.rebuild_all()
+      }
       :keep(orphan) => model.lists[list].orphans.swap_remove(orphan.item)
     }
 
@@ -55,10 +65,7 @@ fn compare_list(world: World, model: Model, list: ListId) {
     expect world.tree.origin(list, at) == model.origin(list, item)
   }
 
-  overrides = world.tree.overrides(list)
-  expected = model.overrides(list)
-  expect Set.of(overrides) == expected and overrides.size == expected.size
-  expect overrides.map(override => override.item).is_sorted()
+  expect world.tree.overrides(list) == model.overrides_in_order(list)
 }
 
 fn item_at(world: World, list: ListId, at: Int) -> ItemId {
@@ -201,6 +208,11 @@ fn Model.overrides(self, list: ListId) -> Set<Override> {
   }
 
   found
+}
+
+// The oldest item's come first, and an item's move comes after its replacement.
+fn Model.overrides_in_order(self, list: ListId) -> List<Override> {
+  @overrides(list).keys().sorted_by(override => (override.item.number(), override.kind == :move))
 }
 
 fn FullList.rebuild(edit self, from_parent: [ItemId]) {

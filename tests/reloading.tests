@@ -17,10 +17,10 @@ fn compare_history(steps: [Step]) {
   var plain = World.new(), reloaded = World.new()
   for step in steps {
     (list, action) = plain.choose(step) else continue
-    if action is :promote(override) {
-      var trial = copy plain.tree
-      _ = trial.promote(override) catch refusal {
-        expect reloaded.tree.promote(override) fails refusal
+    if action is :promote(_) | :adopt {
+      var trial = copy plain
+      _ = trial.apply(list, action) catch refusal {
+        expect reloaded.apply(list, action) fails refusal
         continue
       }
     }

@@ -68,7 +68,8 @@ fn check_history(take start: World, steps: [Step]) {
     )
 
     // A promotion is an edit of the parent.
-    top = if action is :promote(_) { parent_of(world.tree, edited) } else { edited }
+    is_promotion = action is :promote(_) | :adopt
+    top = if is_promotion { world.tree.parent(edited) else edited } else { edited }
     for list in before.lists {
       check_list(world.tree, list)
       if list == edited { continue }
@@ -77,9 +78,14 @@ fn check_history(take start: World, steps: [Step]) {
       check_own_work_is_kept(before.tree, world.tree, list)
 
       // A list that promotes an override reads as it did, and so do the lists below it.
-      is_shielded = action is :promote(_) and is_below(world.tree, list, edited)
+      is_shielded = is_promotion and is_below(world.tree, list, edited)
       if is_below(world.tree, list, top) and not is_shielded {
-        check_order_is_kept(items(before.tree, list), items(world.tree, list), action)
+        (was, now) = (items(before.tree, list), items(world.tree, list))
+        if action is :adopt {
+          check_only_adopted_items_change(was, now, before.tree.overrides(edited))
+        } else {
+          check_order_is_kept(was, now, action)
+        }
       } else {
         expect items(world.tree, list) == items(before.tree, list)
         expect world.tree.values(list) == before.tree.values(list)
@@ -107,6 +113,11 @@ fn check_edited_list(before: Tree<Int>, after: Tree<Int>, list: ListId, action: 
     }
     :derive => {}
     :promote(override) | :keep(override) => expect not after.has_override(override)
+    :adopt => {
+      parent = after.parent(list) else list
+      expect after.overrides(list).is_empty()
+      expect items(after, parent) == items(before, list) and after.values(parent) == expected
+    }
     :revert(override) => {
       expect after.overrides(list) == before.overrides(list).filter(other => other != override)
       return
@@ -169,6 +180,21 @@ fn check_order_is_kept(before: [ItemId], after: [ItemId], action: Action) {
   } else {
     expect before.filter(item => after.has(item)) == after.filter(item => before.has(item))
     expect (before.size - after.size).abs() <= 1
+  }
+}
+
+// An adoption only brings or takes the items that it's about, and only its moves change the order.
+fn check_only_adopted_items_change(before: [ItemId], after: [ItemId], adopted: [Override]) {
+  for item in before.filter(item => not after.has(item)) {
+    expect adopted.any(override => override.item == item and override.kind == :removal)
+  }
+
+  for item in after.filter(item => not before.has(item)) {
+    expect adopted.any(override => override.item == item and override.kind is :addition | :orphan)
+  }
+
+  if adopted.all(override => override.kind != :move) {
+    expect before.filter(item => after.has(item)) == after.filter(item => before.has(item))
   }
 }
 
