@@ -27,7 +27,7 @@ fn main() {
   }
 
   // The company adopts both of the branch's steps.
-  for override in tree.overrides(branch) { _ = tree.promote(override) }
+  _ = tree.adopt(branch)
   Console.print(tree.values(company).join(", "))
   // Lights and sign off, Count the till, Cash in the safe, Lock up
 }
@@ -49,6 +49,7 @@ demo/main.stet is a longer program, which also shows where each item came from.
 | `overrides(list)`, `has_override(override)` | Gives a list's differences from its parent, each as `Override { list, item, kind }`. |
 | `revert(override)` | Drops an override. |
 | `promote(override)` | Makes it in the parent instead, unless the parent's own override is in the way. The list itself reads as it did. |
+| `adopt(list)` | Promotes all of a list's overrides, in the order that `overrides` gives them, so that its parent reads as it does. Returns the new orphans in other lists, in the order that `orphans` gives them. |
 | `orphans()`, `keep(orphan)` | Lists the tree's orphans, and accepts one as an addition. |
 | `save()`, `Tree<T>.load(text)` | Turns the whole tree into JSON text, and that text into a new tree. |
 | `list.number()`, `item.number()` | Writes an id down as a whole number. Lists are numbered from 0 in the order they were made, and so are items. |
@@ -61,13 +62,15 @@ An edit with a bad position, or of an override that no longer exists, fails with
 
 Their refusal is `:in_the_way(override)`, which gives the parent's override, so that you can show it, revert it or, if it's an orphan, keep it. A kept orphan is an addition, and isn't in the way. Any other promotion goes ahead, over whatever change the parent has made to that item.
 
+`adopt` promotes all or nothing. If any of its promotions would be refused, it fails with the first such refusal, and changes nothing.
+
 A list's or an item's id only means something in the tree that it came from, and in copies that were made or saved after it was given out. So if you undo by going back to a copy or an older text, drop the newer ids. In any other tree an id may name a different list or item, which isn't detected, and a `ListId` that names nothing there panics.
 
 ## How edits flow down
 
 - **An addition is attached to the item before it,** or to the front. It goes along when an ancestor moves that item, and what an ancestor inserts there comes after it. If that item is removed, it attaches to the nearest earlier survivor, or to the front, and additions keep their order.
 - **A list's own replacement or move wins** over an ancestor's.
-- **A replacement whose original disappears becomes an *orphan*.** It stays in its list, where it was. The `remove`, `revert` or `promote` that caused it returns it, and `orphans()` lists it until it's kept, reverted, promoted or removed, or its original comes back.
+- **A replacement whose original disappears becomes an *orphan*.** It stays in its list, where it was. The `remove`, `revert`, `promote` or `adopt` that caused it returns it, and `orphans()` lists it until it's kept, reverted, promoted or removed, or its original comes back.
 
 NOTES.md has the finer points.
 
@@ -128,7 +131,7 @@ This is that text, with line breaks added:
 
 `get` makes a few binary searches and a hash lookup for each level above the list. `position_of` and `origin` search the overrides of the list and its ancestors one by one, and `position_of` searches the base's items too. An edit takes time in proportion to the list's depth and its own overrides (or the base's items), plus the lists below it and their overrides. With a million items and three levels, bench/main.stet measured under 2 µs for a `get`. An edit of the base took about 1 ms, both there and with 10,000 branches of 1,000 items.
 
-So a call for each override takes time in proportion to the square of their number. Reverting all of a list's overrides took 0.6 s for 37,500 of them, and 13 s for 150,000.
+So a call for each override takes time in proportion to the square of their number. Reverting all of a list's overrides took 0.6 s for 37,500 of them, and 13 s for 150,000. `adopt` takes as long as promoting the overrides one by one, which was 0.6 s for 30,000 of them in a list of 100,000 items.
 
 A million short texts with three levels took under a second to save, and the same to load, as 77 MB of text. Loading costs about a `get` for each override, so it's slower when a very deep chain has overrides all the way down: 10,000 levels took 0.5 s with one addition each, and 6 s with nine.
 
