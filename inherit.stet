@@ -282,6 +282,8 @@ pub fn Tree.overrides(self, list: ListId) -> List<Override> {
     result.has(override) == (override.list == list and @holds(override))
   }
 
+  claim result.all_distinct(override => override)
+
   // A list without overrides always equals its parent.
   claim if result.is_empty() and @shape.parent_of(list) is some(parent) {
     @items(list) == @items(parent)

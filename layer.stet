@@ -9,7 +9,7 @@ import ./items {
   others_keep_their_order, removed, same_but, subject, swapped,
 }
 import ./order {
-  Edit, Order, Swap, attached_if_not_split, attached_if_unchanged, inherited_items,
+  Edit, Order, Swap, attached_if_not_split, attached_if_unchanged, has_its_rows, inherited_items,
   same_if_nothing_is_marked,
 }
 
@@ -50,7 +50,9 @@ internal fn Layer.moved_items(self) -> List<ItemId> {
   proved require @is_sound()
 
   claim every item: ItemId { result.has(item) == @moves(item) } by { inherited_items(@order, item) }
+  claim result.all_distinct(item => item)
 
+  proof has_its_rows(@order)
   @order.skipped.items().filter(item => not @has_removed(item))
 }
 
