@@ -4,7 +4,7 @@
 
 pub module
 
-part flow, rules, saving, proofs/inherit
+part flow, rules, saving, proofs/adopting, proofs/inherit
 
 import json { Json }
 
@@ -398,7 +398,10 @@ pub fn Tree.promote(edit self, override: Override) -> List<Override> fails Refus
       and reports(old @layers, @layers, result)
   }
 
-  claim @keeps_to_its_kind(old self, override.kind)
+  claim @keeps_to_its_kind(old self, override.kind) and @items_made == old @items_made
+  claim if override.kind == :move and @shape.parent_of(override.list) is some(parent) {
+    identical(@layers[parent.index].changes, (old @layers)[parent.index].changes)
+  }
 
   if not @has_override(override) { fail :no_such_override }
   if @in_the_way_of(override) is some(own) { fail :in_the_way(own) }
@@ -417,15 +420,49 @@ pub fn Tree.promote(edit self, override: Override) -> List<Override> fails Refus
 // reads as it does. The orphans that this makes in other lists are returned, in the order that
 // `orphans` gives them. If any of the promotions would be refused, none is made.
 pub fn Tree.adopt(edit self, list: ListId) -> List<Override> fails Refusal {
+  claim fails
+    == any override: Override { override.list == list and (old self).is_blocked(override) }
+  claim if fails { fails :in_the_way(_) }
+  claim if fails :in_the_way(own) {
+    any override: Override {
+      override.list == list
+        and (old self).holds(override)
+        and (old self).is_in_the_way(own, override)
+    }
+  }
+
+  claim @reads_as(old self, list) and @items_made == old @items_made
+  claim if succeeds {
+    @has_adopted(old self, list) and reports(old @layers, @layers, result)
+  }
+
+  claim if every override: Override { override.list != list or not (old self).holds(override) } {
+    identical(self, old self)
+  }
+
   overrides = @overrides(list)
 
   // No promotion puts anything in the way of a later one, so they can all be checked first.
-  for override in overrides {
+  for at, override in overrides {
+    invariant every i in 0..at { not @is_blocked(overrides[i]) }
+
     if @in_the_way_of(override) is some(own) { fail :in_the_way(own) }
   }
 
   var orphans = List<Override>()
-  for override in overrides { orphans.append(@promote(override)) }
+  proof starts_adopting(self, list)
+  for at, override in overrides {
+    invariant @is_adopting(old self, list) and reports(old @layers, @layers, orphans)
+    invariant @items_made == old @items_made and (at > 0 or identical(self, old self))
+    invariant every i in 0..overrides.size { @holds(overrides[i]) == (i >= at) }
+
+    spec before = self
+    proof stays_unblocked(old self, self, override)
+    orphans.append(@promote(override))
+    proof adopts_one_more(old self, before, self, override)
+  }
+
+  proof ends_adopting(old self, self, list)
 
   // The sort is stable, so each list's orphans stay in the order of their items.
   orphans.sort_by(orphan => orphan.list.index)
@@ -543,6 +580,7 @@ fn Tree.promote_move(edit self, override: Override, parent: ListId) {
 
   claim @has_promoted(old self, override) and reports(old @layers, @layers, [])
   claim @keeps_to_its_kind(old self, :move) and @spares_the_parent(old self, override)
+  claim identical(@layers[parent.index].changes, (old @layers)[parent.index].changes)
 
   Override { list, item, .. } = override
   order = @layer(list).order

@@ -53,6 +53,11 @@ spec fn Tree.is_in_the_way(self, own: Override, promoted: Override) -> Bool {
     }
 }
 
+// Whether an override exists, and one of the parent's is in its way.
+spec fn Tree.is_blocked(self, promoted: Override) -> Bool {
+  @holds(promoted) and any own: Override { @is_in_the_way(own, promoted) }
+}
+
 // Whether an origin names the nearest lists that added, replaced and moved an item.
 spec fn Tree.is_origin(self, list: ListId, item: ItemId, origin: Origin) -> Bool {
   top = origin.added_in
@@ -180,6 +185,42 @@ spec fn Tree.spares_the_parent(self, before: Tree<T>, promoted: Override) -> Boo
   } else {
     @items(list).has(item) or not before.holds(Override { list, item, kind: :replacement })
   }
+}
+
+// Whether this is `before` with all of a list's overrides made in the parent instead.
+spec fn Tree.has_adopted(self, before: Tree<T>, list: ListId) -> Bool {
+  identical(@shape, before.shape)
+    and (every override: Override { override.list != list or not @holds(override) })
+    and (if @shape.parent_of(list) is some(parent) {
+      @items(parent) == before.items(list) and every item in @items(parent) {
+        identical(@value(parent, item), before.value(list, item))
+      }
+    } else {
+      true
+    })
+    and every item: ItemId {
+      before.has_changed(list, item) or @leaves_alone(before, item)
+    }
+}
+
+// Whether a list has an override of an item, apart from a move.
+spec fn Tree.has_changed(self, list: ListId, item: ItemId) -> Bool {
+  @shape.parent_of(list) is not none and @layers[list.index].changes.has(item)
+}
+
+// Whether nothing about an item has changed in any list, apart from where it is.
+spec fn Tree.leaves_alone(self, before: Tree<T>, item: ItemId) -> Bool {
+  every list: ListId {
+    if @has_list(list) { @leaves_alone_in(before, list, item) }
+  }
+}
+
+spec fn Tree.leaves_alone_in(self, before: Tree<T>, list: ListId, item: ItemId) -> Bool {
+  if not (@has_list(list) and before.has_list(list)) { return false }
+  (was, now) = (before.layers[list.index], @layers[list.index])
+  identical(now.changes.get(item), was.changes.get(item))
+    and now.has(item) == was.has(item)
+    and identical(@value(list, item), before.value(list, item))
 }
 
 // Whether no list has a new value for any other item, and `top` has kept its overrides of them.

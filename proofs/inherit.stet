@@ -517,15 +517,7 @@ internal proof fn keeps_other_items<T: Owned>(
 
   claim after.keeps_item(before, list, item)
 
-  prove identical(after.value(list, item), before.value(list, item))
-  (addition, removal) =
-    (Override { list, item, kind: :addition }, Override { list, item, kind: :removal })
-  (replacement, orphan) =
-    (Override { list, item, kind: :replacement }, Override { list, item, kind: :orphan })
-  prove after.holds(addition) == before.holds(addition),
-    after.holds(removal) == before.holds(removal)
-  prove after.holds(replacement) == before.holds(replacement),
-    after.holds(orphan) == before.holds(orphan)
+  keeps_other_changes(before, after, promoted, item)
 }
 
 internal spec fn Tree.stays_attached(self, before: Tree<T>, list: ListId) -> Bool {

@@ -1,0 +1,156 @@
+// Lemmas about promoting a list's overrides one after another.
+//
+// A list has at most one change of each item, and a promotion leaves all other items alone. So each
+// change is promoted in a tree that, for its item, is still as it was at the start.
+
+part of inherit
+
+// What holds of an adoption between one promotion and the next.
+spec fn Tree.is_adopting(self, start: Tree<T>, list: ListId) -> Bool {
+  identical(@shape, start.shape)
+    and @has_list(list)
+    and @reads_as(start, list)
+    and (every override: Override {
+      if override.list == list and @holds(override) { start.holds(override) }
+    })
+    and every item: ItemId {
+      @has_handed_up(start, list, item) or @leaves_alone(start, item)
+    }
+}
+
+// Whether a list's change of an item has been promoted by now.
+spec fn Tree.has_handed_up(self, start: Tree<T>, list: ListId, item: ItemId) -> Bool {
+  start.has_changed(list, item) and not @has_changed(list, item)
+}
+
+// What `promote` claims of a call that succeeds.
+spec fn Tree.is_promotion_of(self, before: Tree<T>, promoted: Override) -> Bool {
+  parent = @shape.parent_of(promoted.list) else return false
+  before.holds(promoted)
+    and @has_promoted(before, promoted)
+    and @spares_the_parent(before, promoted)
+    and @keeps_to_its_kind(before, promoted.kind)
+    and (promoted.kind != :move
+      or identical(@layers[parent.index].changes, before.layers[parent.index].changes))
+}
+
+proof fn starts_adopting<T: Owned>(tree: Tree<T>, list: ListId) {
+  require tree.has_list(list)
+
+  claim tree.is_adopting(tree, list)
+}
+
+proof fn stays_unblocked<T: Owned>(start: Tree<T>, tree: Tree<T>, override: Override) {
+  require tree.is_adopting(start, override.list), tree.holds(override)
+  require not start.is_blocked(override)
+
+  claim every own: Override { not tree.is_in_the_way(own, override) }
+
+  prove override.kind == :move or tree.leaves_alone(start, override.item)
+  prove every own: Override {
+    if tree.is_in_the_way(own, override) { start.is_in_the_way(own, override) }
+  }
+}
+
+proof fn keeps_other_changes<T: Owned>(
+  before: Tree<T>,
+  after: Tree<T>,
+  promoted: Override,
+  item: ItemId,
+) {
+  require after.has_promoted(before, promoted)
+  require item != promoted.item or (promoted.kind == :move and after.keeps_values_of(before))
+
+  list = promoted.list
+
+  claim identical(
+    after.layers[list.index].changes.get(item),
+    before.layers[list.index].changes.get(item),
+  )
+
+  prove identical(after.value(list, item), before.value(list, item))
+  (addition, removal) =
+    (Override { list, item, kind: :addition }, Override { list, item, kind: :removal })
+  (replacement, orphan) =
+    (Override { list, item, kind: :replacement }, Override { list, item, kind: :orphan })
+  prove after.holds(addition) == before.holds(addition),
+    after.holds(removal) == before.holds(removal)
+  prove after.holds(replacement) == before.holds(replacement),
+    after.holds(orphan) == before.holds(orphan)
+}
+
+proof fn promotion_leaves_alone<T: Owned>(
+  before: Tree<T>,
+  after: Tree<T>,
+  promoted: Override,
+  list: ListId,
+  item: ItemId,
+) {
+  require after.is_promotion_of(before, promoted), touched_by(promoted) != item
+  require after.has_list(list)
+  decreases list.index
+
+  claim after.leaves_alone_in(before, list, item)
+
+  (was, now) = (before.layers[list.index], after.layers[list.index])
+  if after.shape.parent_of(list) is some(parent) {
+    promotion_leaves_alone(before, after, promoted, parent, item)
+  }
+
+  prove fits(after.shape, after.layers, list), fits(before.shape, before.layers, list)
+  prove now.order.parent.has(item) == was.order.parent.has(item)
+  prove now.accounts_for(item), was.accounts_for(item)
+  if list == promoted.list {
+    keeps_other_changes(before, after, promoted, item)
+  } else if after.shape.parent_of(promoted.list) != list {
+    prove now.keeps_value(was, item), now.has_removed(item) == was.has_removed(item)
+  }
+
+  prove identical(now.changes.get(item), was.changes.get(item))
+}
+
+proof fn adopts_one_more<T: Owned>(
+  start: Tree<T>,
+  before: Tree<T>,
+  after: Tree<T>,
+  promoted: Override,
+) {
+  list = promoted.list
+
+  require before.is_adopting(start, list), after.is_promotion_of(before, promoted)
+
+  claim after.is_adopting(start, list)
+  claim every orphan: Override {
+    is_new_orphan(start.layers, after.layers, orphan)
+      == (is_new_orphan(start.layers, before.layers, orphan)
+        or is_new_orphan(before.layers, after.layers, orphan))
+  }
+
+  prove every item: ItemId {
+    if touched_by(promoted) != item { after.leaves_alone(before, item) }
+  } by {
+    prove every other: ListId {
+      if after.has_list(other) { after.leaves_alone_in(before, other, item) }
+    } by {
+      promotion_leaves_alone(before, after, promoted, other, item)
+    }
+  }
+
+  if touched_by(promoted) is some(item) {
+    prove before.leaves_alone(start, item)
+    if after.layers[list.index].changes.get(item) is some(change) {
+      prove not after.holds(Override { list, item, kind: kind_of(change) })
+    }
+
+    prove after.has_handed_up(start, list, item)
+  }
+}
+
+proof fn ends_adopting<T: Owned>(start: Tree<T>, tree: Tree<T>, list: ListId) {
+  require tree.is_adopting(start, list)
+  require every override: Override { override.list != list or not tree.holds(override) }
+
+  claim tree.has_adopted(start, list)
+
+  if tree.shape.parent_of(list) is not none { no_overrides_equals_parent(tree, list) }
+}
