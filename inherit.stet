@@ -433,7 +433,9 @@ pub fn Tree.adopt(edit self, list: ListId) -> List<Override> fails Refusal {
 
   claim @reads_as(old self, list) and @items_made == old @items_made
   claim if succeeds {
-    @has_adopted(old self, list) and reports(old @layers, @layers, result)
+    @has_adopted(old self, list)
+      and @spares_all_but(old self, list)
+      and reports(old @layers, @layers, result)
   }
 
   claim if every override: Override { override.list != list or not (old self).holds(override) } {
@@ -453,6 +455,7 @@ pub fn Tree.adopt(edit self, list: ListId) -> List<Override> fails Refusal {
   proof starts_adopting(self, list)
   for at, override in overrides {
     invariant @is_adopting(old self, list) and reports(old @layers, @layers, orphans)
+    invariant @spares_all_but(old self, list)
     invariant @items_made == old @items_made and (at > 0 or identical(self, old self))
     invariant every i in 0..overrides.size { @holds(overrides[i]) == (i >= at) }
 
@@ -460,6 +463,7 @@ pub fn Tree.adopt(edit self, list: ListId) -> List<Override> fails Refusal {
     proof stays_unblocked(old self, self, override)
     orphans.append(@promote(override))
     proof adopts_one_more(old self, before, self, override)
+    proof spares_once_more(old self, before, self, override)
   }
 
   proof ends_adopting(old self, self, list)

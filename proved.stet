@@ -5,8 +5,8 @@
 // rules.stet. Each holds for every tree that those calls can build or load.
 
 import ./inherit {
-  ItemId, Kind, ListId, Override, Tree, is_inherited_from, items_have_values, keeps_other_items,
-  same_anchor, same_if_saved_alike,
+  ItemId, Kind, ListId, Override, Tree, adoption_keeps_mine, is_inherited_from, items_have_values,
+  keeps_other_items, same_anchor, same_if_saved_alike,
 }
 import ./shape { Shape }
 import ./sparse { one_more }
@@ -69,10 +69,11 @@ pub type Call =
   | move(Int, Int)
   | revert(ItemId, Kind)
   | promote(ItemId, Kind)
+  | adopt
   | keep(ItemId, Kind)
 
-// A list's own edits are those of an ordinary list. Promoting an override, or keeping an orphan,
-// never changes how the list reads.
+// A list's own edits are those of an ordinary list. Promoting an override, adopting the list or
+// keeping an orphan never changes how the list reads.
 pub fn acts_as_an_ordinary_list(edit tree: Tree<Int>, list: ListId, call: Call) -> Bool {
   claim result
 
@@ -87,11 +88,30 @@ pub fn acts_as_an_ordinary_list(edit tree: Tree<Int>, list: ListId, call: Call) 
       value = expected.remove(from)
       expected.insert(to, value)
     }
-    :promote(_, _) | :keep(_, _) => {}
+    :promote(_, _) | :adopt | :keep(_, _) => {}
     :revert(_, _) => return true
   }
 
   tree.values(list) == expected
+}
+
+// Once a list is adopted, it has no overrides, and its parent has the items and values that the
+// list had, in the same order. No new id is given out.
+pub fn the_parent_reads_as_the_adopted_list(
+  edit tree: Tree<Int>,
+  list: ListId,
+  number: Int,
+) -> Bool {
+  claim result
+
+  (items, values, numbered) = (items_in(tree, list), tree.values(list), tree.item_numbered(number))
+  _ = tree.adopt(list) catch _ { return true }
+
+  parent = tree.parent(list) else list
+  tree.overrides(list).is_empty()
+    and items_in(tree, parent) == items
+    and tree.values(parent) == values
+    and tree.item_numbered(number) == numbered
 }
 
 // A value that I added or replaced is still in my list after any call that isn't aimed at it. If it
@@ -145,6 +165,11 @@ pub fn others_never_touch_my_orphan(
   if list == mine.list or not tree.orphans().has(mine) { return true }
   value = tree.value_of(mine.list, mine.item)
   _ = make(edit tree, list, call) catch _ {}
+
+  // This step makes the proof several times quicker.
+  proof if call is :adopt and not identical(tree, old tree) {
+    adoption_keeps_mine(old tree, tree, list, mine)
+  }
 
   at = tree.position_of(mine.list, mine.item) else return false
   parent = tree.parent(mine.list) else return false
@@ -308,6 +333,7 @@ inline fn make(edit tree: Tree<Int>, list: ListId, call: Call) -> List<Override>
     :move(from, to) => tree.move(list, from, to)
     :revert(item, kind) => return tree.revert(Override { list, item, kind })
     :promote(item, kind) => return tree.promote(Override { list, item, kind })
+    :adopt => return tree.adopt(list)
     :keep(item, kind) => tree.keep(Override { list, item, kind })
   }
 
@@ -315,7 +341,7 @@ inline fn make(edit tree: Tree<Int>, list: ListId, call: Call) -> List<Override>
 }
 
 // Returns none if the call is refused, or if it asks to change this item in this very list. A
-// promotion also edits the parent.
+// promotion or an adoption also edits the parent.
 fn make_unless_aimed_at(
   edit tree: Tree<Int>,
   list: ListId,
@@ -335,6 +361,8 @@ fn make_unless_aimed_at(
     :remove(at) | :replace(at, _) => list == mine.list and tree.item_at(list, at) == mine.item
     :revert(item, _) | :keep(item, _) => list == mine.list and item == mine.item
     :promote(item, _) => item == mine.item and (list == mine.list or tree.parent(list) == mine.list)
+    :adopt => (list == mine.list or tree.parent(list) == mine.list)
+      and tree.overrides(list).any(override => override.item == mine.item)
   }
 
   if is_aimed { return none }
@@ -343,6 +371,7 @@ fn make_unless_aimed_at(
     keeps_other_items(old tree, tree, Override { list, item, kind }, mine.item)
   }
 
+  proof if call is :adopt { adoption_keeps_mine(old tree, tree, list, mine) }
   report
 }
 
@@ -352,6 +381,7 @@ fn make_unless_it_edits(edit tree: Tree<Int>, list: ListId, call: Call, mine: Li
 
   claim if result { tree.stays_attached(old tree, mine) }
 
+  if call is :adopt { return false }
   if list == mine or (call is :promote(_, _) and tree.parent(list) == mine) { return false }
   _ = make(edit tree, list, call) catch _ { return false }
   true

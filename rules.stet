@@ -203,6 +203,49 @@ spec fn Tree.has_adopted(self, before: Tree<T>, list: ListId) -> Bool {
     }
 }
 
+// Whether adopting a list has spared every other list's own work.
+spec fn Tree.spares_all_but(self, before: Tree<T>, adopted: ListId) -> Bool {
+  every list: ListId {
+    if @has_list(list) and list != adopted { @adoption_spares(before, adopted, list) }
+  }
+}
+
+// The parent keeps its orphans, and the items that it has replaced. A list that isn't below the
+// parent doesn't change at all.
+spec fn Tree.adoption_spares(self, before: Tree<T>, adopted: ListId, list: ListId) -> Bool {
+  if not (@has_list(list) and before.has_list(list)) { return false }
+  if @shape.parent_of(adopted) == list {
+    every item: ItemId {
+      @spares_the_parent(before, Override { list: adopted, item, kind: :removal })
+    }
+  } else if @shape.parent_of(adopted) is some(parent) and @shape.is_below(list, parent) {
+    every item: ItemId {
+      @keeps_item(before, list, item) and @keeps_move(before, list, item)
+    }
+  } else {
+    identical(@layers[list.index], before.layers[list.index]) and @reads_as(before, list)
+  }
+}
+
+// Whether a list gives an item the value that it did, and keeps any removal while that's needed.
+internal spec fn Tree.keeps_item(self, before: Tree<T>, list: ListId, item: ItemId) -> Bool {
+  if not (identical(@shape, before.shape) and @has_list(list)) { return false }
+  (was, now) = (before.layers[list.index], @layers[list.index])
+  identical(now.value(item), was.value(item))
+    and (was.is_added(item) or not now.is_added(item))
+    and (now.has_removed(item)
+      or not was.has_removed(item)
+      or not is_above(@shape, @layers, list, item))
+}
+
+// Whether a list still has its move of an item, if it had one and the parent still has the item.
+spec fn Tree.keeps_move(self, before: Tree<T>, list: ListId, item: ItemId) -> Bool {
+  move = Override { list, item, kind: :move }
+  @holds(move)
+    or not before.holds(move)
+    or not items_above(@layers, @shape.parent_of(list)).has(item)
+}
+
 // Whether a list has an override of an item, apart from a move.
 spec fn Tree.has_changed(self, list: ListId, item: ItemId) -> Bool {
   @shape.parent_of(list) is not none and @layers[list.index].changes.has(item)

@@ -37,7 +37,7 @@ spec fn Tree.is_promotion_of(self, before: Tree<T>, promoted: Override) -> Bool 
 proof fn starts_adopting<T: Owned>(tree: Tree<T>, list: ListId) {
   require tree.has_list(list)
 
-  claim tree.is_adopting(tree, list)
+  claim tree.is_adopting(tree, list), tree.spares_all_but(tree, list)
 }
 
 proof fn stays_unblocked<T: Owned>(start: Tree<T>, tree: Tree<T>, override: Override) {
@@ -109,6 +109,30 @@ proof fn promotion_leaves_alone<T: Owned>(
   prove identical(now.changes.get(item), was.changes.get(item))
 }
 
+proof fn is_touched_once<T: Owned>(
+  start: Tree<T>,
+  before: Tree<T>,
+  after: Tree<T>,
+  promoted: Override,
+  item: ItemId,
+) {
+  require before.is_adopting(start, promoted.list), after.is_promotion_of(before, promoted)
+
+  claim if touched_by(promoted) == item {
+    before.leaves_alone(start, item)
+  } else {
+    after.leaves_alone(before, item)
+  }
+
+  if touched_by(promoted) != item {
+    prove every list: ListId {
+      if after.has_list(list) { after.leaves_alone_in(before, list, item) }
+    } by {
+      promotion_leaves_alone(before, after, promoted, list, item)
+    }
+  }
+}
+
 proof fn adopts_one_more<T: Owned>(
   start: Tree<T>,
   before: Tree<T>,
@@ -127,13 +151,9 @@ proof fn adopts_one_more<T: Owned>(
   }
 
   prove every item: ItemId {
-    if touched_by(promoted) != item { after.leaves_alone(before, item) }
+    after.leaves_alone(before, item) or touched_by(promoted) == item
   } by {
-    prove every other: ListId {
-      if after.has_list(other) { after.leaves_alone_in(before, other, item) }
-    } by {
-      promotion_leaves_alone(before, after, promoted, other, item)
-    }
+    is_touched_once(start, before, after, promoted, item)
   }
 
   if touched_by(promoted) is some(item) {
@@ -146,6 +166,61 @@ proof fn adopts_one_more<T: Owned>(
   }
 }
 
+proof fn spares_once_more<T: Owned>(
+  start: Tree<T>,
+  before: Tree<T>,
+  after: Tree<T>,
+  promoted: Override,
+) {
+  adopted = promoted.list
+
+  require before.is_adopting(start, adopted), after.is_promotion_of(before, promoted)
+  require before.spares_all_but(start, adopted)
+
+  claim after.spares_all_but(start, adopted)
+
+  prove every list: ListId {
+    if after.has_list(list) and list != adopted { after.adoption_spares(start, adopted, list) }
+  } by {
+    prove before.adoption_spares(start, adopted, list)
+    if after.shape.parent_of(adopted) == list {
+      prove every item: ItemId {
+        after.spares_the_parent(start, Override { list: adopted, item, kind: :removal })
+      } by {
+        is_touched_once(start, before, after, promoted, item)
+      }
+    } else if after.shape.parent_of(adopted) is some(parent)
+        and after.shape.is_below(list, parent) {
+      prove every item: ItemId {
+        after.keeps_item(start, list, item) and after.keeps_move(start, list, item)
+      } by {
+        keeps_item_once_more(start, before, after, promoted, list, item)
+      }
+    }
+  }
+}
+
+proof fn keeps_item_once_more<T: Owned>(
+  start: Tree<T>,
+  before: Tree<T>,
+  after: Tree<T>,
+  promoted: Override,
+  list: ListId,
+  item: ItemId,
+) {
+  require before.is_adopting(start, promoted.list), after.is_promotion_of(before, promoted)
+  require list != promoted.list, after.shape.parent_of(promoted.list) != list
+  require before.keeps_item(start, list, item), before.keeps_move(start, list, item)
+
+  claim after.keeps_item(start, list, item), after.keeps_move(start, list, item)
+
+  is_touched_once(start, before, after, promoted, item)
+  prove after.keeps_item(before, list, item), after.keeps_move(before, list, item)
+  if after.shape.parent_of(list) is some(parent) {
+    prove before.leaves_alone_in(start, parent, item) or after.leaves_alone_in(before, parent, item)
+  }
+}
+
 proof fn ends_adopting<T: Owned>(start: Tree<T>, tree: Tree<T>, list: ListId) {
   require tree.is_adopting(start, list)
   require every override: Override { override.list != list or not tree.holds(override) }
@@ -153,4 +228,33 @@ proof fn ends_adopting<T: Owned>(start: Tree<T>, tree: Tree<T>, list: ListId) {
   claim tree.has_adopted(start, list)
 
   if tree.shape.parent_of(list) is not none { no_overrides_equals_parent(tree, list) }
+}
+
+// This is for proved.stet, which can't look inside a tree.
+internal proof fn adoption_keeps_mine<T: Owned>(
+  before: Tree<T>,
+  after: Tree<T>,
+  adopted: ListId,
+  mine: Override,
+) {
+  require after.has_adopted(before, adopted), after.spares_all_but(before, adopted)
+  require before.holds(mine), mine.list != adopted
+
+  item = mine.item
+
+  claim if mine.kind == :orphan
+      or before.shape.parent_of(adopted) != mine.list
+      or every kind: Kind { not before.holds(Override { list: adopted, item, kind }) } {
+    after.keeps_item(before, mine.list, item)
+  }
+
+  prove after.adoption_spares(before, adopted, mine.list)
+  if before.shape.parent_of(adopted) == mine.list {
+    prove after.spares_the_parent(before, Override { list: adopted, item, kind: :removal })
+    if before.layers[adopted.index].changes.get(item) is some(change) {
+      prove before.holds(Override { list: adopted, item, kind: kind_of(change) })
+    } else {
+      prove after.leaves_alone_in(before, mine.list, item)
+    }
+  }
 }

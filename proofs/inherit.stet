@@ -495,16 +495,6 @@ internal spec fn Tree.is_reported(self, before: Tree<T>, report: [Override]) -> 
   reports(before.layers, @layers, report)
 }
 
-internal spec fn Tree.keeps_item(self, before: Tree<T>, list: ListId, item: ItemId) -> Bool {
-  if not (identical(@shape, before.shape) and @has_list(list)) { return false }
-  (was, now) = (before.layers[list.index], @layers[list.index])
-  identical(now.value(item), was.value(item))
-    and (was.is_added(item) or not now.is_added(item))
-    and (now.has_removed(item)
-      or not was.has_removed(item)
-      or not is_above(@shape, @layers, list, item))
-}
-
 internal proof fn keeps_other_items<T: Owned>(
   before: Tree<T>,
   after: Tree<T>,
