@@ -5,8 +5,8 @@
 // rules.stet. Each holds for every tree that those calls can build or load.
 
 import ./inherit {
-  ItemId, Kind, ListId, Override, Tree, adoption_keeps_mine, is_inherited_from, items_have_values,
-  keeps_other_items, same_anchor, same_if_saved_alike,
+  ItemId, Kind, ListId, Override, Tree, adoption_keeps_mine, adoption_keeps_my_anchor,
+  is_inherited_from, items_have_values, keeps_other_items, same_anchor, same_if_saved_alike,
 }
 import ./shape { Shape }
 import ./sparse { one_more }
@@ -206,7 +206,7 @@ pub fn my_removal_lasts(edit tree: Tree<Int>, mine: Override, list: ListId, call
 }
 
 // Whatever another list does, my addition comes just after the same item, unless that has gone. If
-// it was at the front, it's still there.
+// it was at the front, it's still there. An adoption has the next law.
 pub fn my_addition_stays_attached(
   edit tree: Tree<Int>,
   mine: Override,
@@ -222,6 +222,30 @@ pub fn my_addition_stays_attached(
 
   proof same_anchor(old tree, tree, mine, was_at)
   at = tree.position_of(mine.list, mine.item) else return false
+  tree.item_at(mine.list, at - 1) == anchor
+    or (anchor is some(item) and tree.position_of(mine.list, item) is none)
+}
+
+// The same holds across all of an adoption's promotions, unless one of them brings back the
+// original of my kept orphan, which is then no longer an addition.
+pub fn my_addition_stays_attached_in_an_adoption(
+  edit tree: Tree<Int>,
+  mine: Override,
+  list: ListId,
+) -> Bool {
+  claim result
+
+  if not tree.has_override(mine) or mine.kind != :addition { return true }
+  if list == mine.list or tree.parent(list) == mine.list { return true }
+  was_at = tree.position_of(mine.list, mine.item) else return false
+  anchor = tree.item_at(mine.list, was_at - 1)
+  _ = tree.adopt(list) catch _ { return true }
+
+  proof adoption_keeps_mine(old tree, tree, list, mine)
+  at = tree.position_of(mine.list, mine.item) else return false
+  parent = tree.parent(mine.list) else return false
+  if tree.position_of(parent, mine.item) is not none { return true }
+  proof adoption_keeps_my_anchor(old tree, tree, list, mine, was_at, at)
   tree.item_at(mine.list, at - 1) == anchor
     or (anchor is some(item) and tree.position_of(mine.list, item) is none)
 }
@@ -375,7 +399,7 @@ fn make_unless_aimed_at(
   report
 }
 
-// Returns false if the call is refused, or is an edit of my own list.
+// Returns false if the call is refused, is an edit of my own list, or is an adoption.
 fn make_unless_it_edits(edit tree: Tree<Int>, list: ListId, call: Call, mine: ListId) -> Bool {
   proved require tree.has_list(mine)
 

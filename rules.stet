@@ -220,7 +220,9 @@ spec fn Tree.adoption_spares(self, before: Tree<T>, adopted: ListId, list: ListI
     }
   } else if @shape.parent_of(adopted) is some(parent) and @shape.is_below(list, parent) {
     every item: ItemId {
-      @keeps_item(before, list, item) and @keeps_move(before, list, item)
+      @keeps_item(before, list, item)
+        and @keeps_placing(before, list, item)
+        and @keeps_anchor(before, list, item)
     }
   } else {
     identical(@layers[list.index], before.layers[list.index]) and @reads_as(before, list)
@@ -238,12 +240,28 @@ internal spec fn Tree.keeps_item(self, before: Tree<T>, list: ListId, item: Item
       or not is_above(@shape, @layers, list, item))
 }
 
-// Whether a list still has its move of an item, if it had one and the parent still has the item.
-spec fn Tree.keeps_move(self, before: Tree<T>, list: ListId, item: ItemId) -> Bool {
-  move = Override { list, item, kind: :move }
-  @holds(move)
-    or not before.holds(move)
-    or not items_above(@layers, @shape.parent_of(list)).has(item)
+// Whether a list's move of an item has lasted if the parent has the item, and its addition has if
+// the parent doesn't.
+spec fn Tree.keeps_placing(self, before: Tree<T>, list: ListId, item: ItemId) -> Bool {
+  is_in_parent = items_above(@layers, @shape.parent_of(list)).has(item)
+  override = Override { list, item, kind: if is_in_parent { :move } else { :addition } }
+  @holds(override) or not before.holds(override)
+}
+
+// Whether an item that's still an addition comes just after the same item as before, or is still at
+// the front, unless that item has gone.
+spec fn Tree.keeps_anchor(self, before: Tree<T>, list: ListId, item: ItemId) -> Bool {
+  opaque
+
+  (was, now) = (before.items(list), @items(list))
+  not @holds(Override { list, item, kind: :addition }) or every was_at in 0..was.size {
+    every at in 0..now.size {
+      if was[was_at] == item and now[at] == item {
+        now.get(at - 1) == was.get(was_at - 1)
+          or (was.get(was_at - 1) is some(anchor) and not now.has(anchor))
+      }
+    }
+  }
 }
 
 // Whether a list has an override of an item, apart from a move.

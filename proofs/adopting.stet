@@ -192,9 +192,12 @@ proof fn spares_once_more<T: Owned>(
     } else if after.shape.parent_of(adopted) is some(parent)
         and after.shape.is_below(list, parent) {
       prove every item: ItemId {
-        after.keeps_item(start, list, item) and after.keeps_move(start, list, item)
+        after.keeps_item(start, list, item)
+          and after.keeps_placing(start, list, item)
+          and after.keeps_anchor(start, list, item)
       } by {
         keeps_item_once_more(start, before, after, promoted, list, item)
+        keeps_anchor_once_more(start, before, after, promoted, list, item)
       }
     }
   }
@@ -210,14 +213,41 @@ proof fn keeps_item_once_more<T: Owned>(
 ) {
   require before.is_adopting(start, promoted.list), after.is_promotion_of(before, promoted)
   require list != promoted.list, after.shape.parent_of(promoted.list) != list
-  require before.keeps_item(start, list, item), before.keeps_move(start, list, item)
+  require before.keeps_item(start, list, item), before.keeps_placing(start, list, item)
 
-  claim after.keeps_item(start, list, item), after.keeps_move(start, list, item)
+  claim after.keeps_item(start, list, item), after.keeps_placing(start, list, item)
 
   is_touched_once(start, before, after, promoted, item)
-  prove after.keeps_item(before, list, item), after.keeps_move(before, list, item)
+  prove after.keeps_item(before, list, item), after.keeps_placing(before, list, item)
   if after.shape.parent_of(list) is some(parent) {
     prove before.leaves_alone_in(start, parent, item) or after.leaves_alone_in(before, parent, item)
+  }
+}
+
+proof fn keeps_anchor_once_more<T: Owned>(
+  start: Tree<T>,
+  before: Tree<T>,
+  after: Tree<T>,
+  promoted: Override,
+  list: ListId,
+  item: ItemId,
+) {
+  require before.is_adopting(start, promoted.list), after.is_promotion_of(before, promoted)
+  require list != promoted.list, after.shape.parent_of(promoted.list) != list
+  require before.keeps_anchor(start, list, item)
+
+  claim after.keeps_anchor(start, list, item)
+
+  addition = Override { list, item, kind: :addition }
+  if after.holds(addition) {
+    prove before.holds(addition), before.items(list).has(item)
+    if before.items(list).find(item) is some(at) { same_anchor(before, after, addition, at) }
+
+    // An anchor that has gone doesn't come back.
+    if start.items(list).find(item) is some(at) and start.items(list).get(at - 1) is some(anchor) {
+      is_touched_once(start, before, after, promoted, anchor)
+      prove before.items(list).has(anchor) or not after.items(list).has(anchor)
+    }
   }
 }
 
@@ -230,7 +260,8 @@ proof fn ends_adopting<T: Owned>(start: Tree<T>, tree: Tree<T>, list: ListId) {
   if tree.shape.parent_of(list) is not none { no_overrides_equals_parent(tree, list) }
 }
 
-// This is for proved.stet, which can't look inside a tree.
+// These are for proved.stet, which can't look inside a tree.
+
 internal proof fn adoption_keeps_mine<T: Owned>(
   before: Tree<T>,
   after: Tree<T>,
@@ -257,4 +288,26 @@ internal proof fn adoption_keeps_mine<T: Owned>(
       prove after.leaves_alone_in(before, mine.list, item)
     }
   }
+}
+
+internal proof fn adoption_keeps_my_anchor<T: Owned>(
+  before: Tree<T>,
+  after: Tree<T>,
+  adopted: ListId,
+  mine: Override,
+  was_at: Int,
+  at: Int,
+) {
+  require after.spares_all_but(before, adopted), after.holds(mine), mine.kind == :addition
+  require mine.list != adopted, after.shape.parent_of(adopted) != mine.list
+
+  (was, now) = (before.items(mine.list), after.items(mine.list))
+
+  require was.get(was_at) == mine.item, now.get(at) == mine.item
+
+  claim now.get(at - 1) == was.get(was_at - 1)
+    or (was.get(was_at - 1) is some(anchor) and not now.has(anchor))
+
+  prove after.adoption_spares(before, adopted, mine.list)
+  prove after.keeps_anchor(before, mine.list, mine.item)
 }
