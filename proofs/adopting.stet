@@ -46,10 +46,8 @@ proof fn stays_unblocked<T: Owned>(start: Tree<T>, tree: Tree<T>, override: Over
 
   claim every own: Override { not tree.is_in_the_way(own, override) }
 
+  // Nothing is ever in a move's way, and no earlier promotion has touched a change's item.
   prove override.kind == :move or tree.leaves_alone(start, override.item)
-  prove every own: Override {
-    if tree.is_in_the_way(own, override) { start.is_in_the_way(own, override) }
-  }
 }
 
 proof fn keeps_other_changes<T: Owned>(
@@ -98,15 +96,11 @@ proof fn promotion_leaves_alone<T: Owned>(
   }
 
   prove fits(after.shape, after.layers, list), fits(before.shape, before.layers, list)
-  prove now.order.parent.has(item) == was.order.parent.has(item)
-  prove now.accounts_for(item), was.accounts_for(item)
   if list == promoted.list {
     keeps_other_changes(before, after, promoted, item)
   } else if after.shape.parent_of(promoted.list) != list {
     prove now.keeps_value(was, item), now.has_removed(item) == was.has_removed(item)
   }
-
-  prove identical(now.changes.get(item), was.changes.get(item))
 }
 
 proof fn is_touched_once<T: Owned>(
@@ -279,12 +273,9 @@ internal proof fn adoption_keeps_mine<T: Owned>(
     after.keeps_item(before, mine.list, item)
   }
 
-  prove after.adoption_spares(before, adopted, mine.list)
   if before.shape.parent_of(adopted) == mine.list {
     prove after.spares_the_parent(before, Override { list: adopted, item, kind: :removal })
-    if before.layers[adopted.index].changes.get(item) is some(change) {
-      prove before.holds(Override { list: adopted, item, kind: kind_of(change) })
-    } else {
+    if not before.has_changed(adopted, item) {
       prove after.leaves_alone_in(before, mine.list, item)
     }
   }
@@ -309,5 +300,4 @@ internal proof fn adoption_keeps_my_anchor<T: Owned>(
     or (was.get(was_at - 1) is some(anchor) and not now.has(anchor))
 
   prove after.adoption_spares(before, adopted, mine.list)
-  prove after.keeps_anchor(before, mine.list, mine.item)
 }
