@@ -137,35 +137,38 @@ A million short texts with three levels took under a second to save, and the sam
 
 ## What's proved
 
-These hold for every tree that the calls can build or load, of any size and depth. proved.stet states the main ones by the public calls alone, and the rest are claims on the methods, in the terms of rules.stet.
+These hold for every tree that the calls can build or load, of any size and depth. The proofs are checked for lists of Int, and those of the demo's calls for lists of Text too. Other kinds of values run the same code, apart from their own JSON form. The proofs don't cover running out of memory, or say how long a call takes.
 
 - **A list without overrides equals its parent,** in its items, their order and their values.
 - **A list reads and edits as an ordinary one.** `insert`, `push`, `remove`, `replace` and `move` do just what they would to a `List`, and change no other item's value in any list. A list that isn't the edited one or below it doesn't change. No list has an item twice, and no id is given out twice.
 - **Edits flow down.** A new item appears in every list below. An item that a list hasn't added, removed or replaced is there just when its parent has it, with the parent's value. The parent's items that it hasn't moved come in the parent's order.
-- **Additions stay attached.** Whatever another list does, an addition comes just after the same item, or stays at the front, unless that item has gone. After a `remove` in any list, every list's other items keep their order, so the addition then follows the nearest earlier survivor. A promotion counts as an edit of the parent too, and so does an adoption. A kept orphan whose original comes back in an adoption is no longer an addition, so the rest of that call may come between it and its anchor.
-- **A list's own work is never lost.** A value that it added or replaced stays in it, and an item that it removed stays out, until a call edits that item in that list, or promotes a child's override of it. The removal lasts while any ancestor has the item, and is forgotten once none has. No ancestor's edit ends a move while the parent has the item.
+- **Additions stay attached.** When another list is edited, an addition stays just after the same item, or at the front, unless that item has gone. When `remove`, `revert` or `promote` takes an item out, every list's other items keep their order, so the addition then follows the nearest earlier survivor. There are two exceptions:
+  - A promotion or an adoption edits the parent, so it can separate the parent's additions from their items.
+  - If an adoption brings back the original of a kept orphan, that becomes a replacement, and may not stay attached.
+- **A list's own work outlasts its ancestors' edits.** A value that it added or replaced stays in it, and a move lasts while the parent has the item. A removal lasts while any ancestor has the item. Once none has, it's forgotten, so another list's promoted orphan can bring the item back. But a child's promotion or adoption edits the list itself. That can overwrite or remove the list's work without a report, within the limits of the next rule.
 - **No call on another list takes away an orphan or a replaced item,** not even a child's promotion. An orphan stays in its list with its value, and stays reported unless its original comes back. An item that a list has replaced stays in it, though a child's promoted replacement changes its value.
-- **Every orphan is reported.** If a replacement's original disappears, the call that caused it returns the orphan. `remove`, `revert`, `promote` and `adopt` return just the new orphans, and the other calls make none. `orphans()` has every orphan, which stays one until a call edits or promotes that item there, or its original comes back.
-- **Promoting an override never changes how the list reads,** and nor does `keep`. `promote` and `revert` drop that override and no other of the list's, and `revert` leaves the list's other items in their order. Doing either to a move changes no value in any list, and doing it to a replacement changes no list's order.
+- **Every orphan is reported.** If a replacement's original disappears, the call that caused it returns the orphan. `remove`, `revert`, `promote` and `adopt` return just the new orphans, and the other calls make none. `orphans()` lists every orphan until its own list deals with it, or its original comes back.
+- **Promoting an override never changes how the list reads,** and nor does `keep`. `promote` and `revert` drop that override and no other of the list's, and `revert` leaves the list's other items in their order. Promoting or reverting a move changes no value in any list, and doing so to a replacement changes no list's order.
 - **An adopted list has no overrides, and its parent reads just as the list did,** with the same ids, order and values. `adopt` never changes how the list itself reads, gives out no id, and changes only the parent and the lists below it. If the list has no overrides, it succeeds and changes nothing.
-- **A call that's refused changes nothing,** and a call is refused just when its position or its override is bad, or it would make one of the two kinds of promotion above. That refusal gives the parent's override that's in the way.
-- **The reads are right.** `size`, `get`, `values`, `item_at`, `position_of`, `value_of`, `origin`, `overrides` and `has_override` all agree with the lists described above.
+- **An edit that's refused changes nothing.** It's refused just when its position or its override is bad, or the parent's replacement or orphan is in the way of a promotion. In that case the refusal gives the parent's override.
+- **The reads are right.** `size`, `get`, `values`, `item_at`, `position_of`, `value_of`, `origin`, `overrides` and `has_override` all agree with the lists described above. But `value_of` also answers for an item that the list lacks, if an ancestor has it. So use `position_of` to ask whether a list has an item.
 - **Only differences are stored.** All that a derived list keeps about an item belongs to one of its overrides.
-- **What's saved is enough to rebuild the tree.** It's each list's parent and differences, and the count of items. The load accepts that from any tree, and the new tree stores the same differences. It gives the same ids for the same numbers, and has the same parents, items, values, overrides and orphans. Writing that as JSON text and reading it back is only tested.
+- **What's saved is enough to rebuild the tree.** That's each list's parent and differences, and the count of items. Any tree can be rebuilt from those, with the same ids, parents, items, values, overrides and orphans. Writing them as JSON text and reading that back is only tested.
 - **No text crashes the load,** and any tree that it gives keeps all of these rules. No tree crashes the save.
 - **Every call on a tree's own lists ends, and no read of them panics.** An edit can only panic at one of two run-time checks: that a `ListId` is in the tree, and that a count of items stays below 2^63.
 
-The proofs are checked for lists of Int, and for the calls that the demo makes, of Text. They don't cover running out of memory, or say how long a call takes.
+proved.stet states the main rules by the public calls alone. The rest are claims on the methods, in the terms of rules.stet.
 
 These are only tested:
 
 - Just where a promoted or reverted item ends up among the added, moved and removed items beside it, and that the lists below a promoting or adopted list also read as they did.
 - That `adopt` leaves the same tree as promoting the overrides one by one, that its orphans come in order with no repeats, and that its refusal gives the first of several overrides that are in the way.
+- Where another list's addition ends up when an adoption removes the item that it was attached to.
 - That an item which is moved back to its place follows the parent again.
 - That a removal is remembered when a list removes an item that only a higher ancestor still has, or has such a removal promoted to it.
 - That an edit of a tree's own list passes the check of its `ListId`.
 - Which `Refusal` a bad call other than `promote` or `adopt` gets, the text of the `:in_the_way` refusal, and that `overrides` and `orphans` come in order, with no repeats.
-- That the JSON text carries all that's saved, for Int and for other kinds of values.
+- That `save` succeeds, and that its JSON text carries all that's saved, for Int and for other kinds of values.
 - That a loaded tree gives the same origins and order of children, answers later edits as the saved one would, and saves as the same text.
 - Which refusal a bad text gets, its words and the list that it names, and that nothing in an edited text is dropped on the way in.
 
