@@ -15,6 +15,19 @@ fn one_of_each_change() -> (Tree<Char>, ListId, ListId) {
   (tree, company, branch)
 }
 
+// Returns a company's list a b c, a branch that reads c a, and one that reads a b y c.
+fn two_branches(is_a_newest: Bool) -> (Tree<Char>, ListId, ListId, ListId) {
+  var tree = Tree<Char>.new((if is_a_newest { "bc" } else { "abc" }).char_list())
+  company = tree.base()
+  if is_a_newest { tree.insert(company, 0, 'a') }
+  first = tree.derive(company)
+  second = tree.derive(company)
+  _ = tree.remove(first, 1)
+  tree.move(first, 0, 1)
+  tree.insert(second, 2, 'y')
+  (tree, company, first, second)
+}
+
 test "an adopted list has no overrides, keeps its ids, and follows its parent" {
   var (tree, company, branch) = one_of_each_change()
   expect word(tree, branch) == "daxB"
@@ -41,12 +54,58 @@ test "the changes flow down to the other lists, whose new orphans come in the tr
   tree.replace(third, 1, 'B')
 
   reported = tree.adopt(first)
-  expect words(tree, [company, first, second, third]) == "da da Cday Bda"
+  expect words(tree, [company, first, second, third]) == "da da dayC daB"
   expect reported == [first_override(tree, second, :orphan), first_override(tree, third, :orphan)]
   expect reported.map(orphan => tree.value_of(orphan.list, orphan.item) else ' ') == ['C', 'B']
 
   text = tree.save()
   expect tree.adopt(first).is_empty() and tree.save() == text
+}
+
+test "an addition that loses its anchor follows the nearest earlier survivor, of any age" {
+  var (tree, company, first, second) = two_branches(is_a_newest: each(false, true))
+  expect tree.adopt(first).is_empty()
+  expect words(tree, [company, first, second]) == "ca ca cay"
+
+  tree.move(company, 1, 0)
+  expect word(tree, second) == "ayc"
+}
+
+test "an addition with no earlier survivor goes to the front, and not behind a moved item" {
+  var tree = Tree<Char>.new("bc".char_list())
+  company = tree.base()
+  tree.insert(company, 0, 'a')
+  first = tree.derive(company)
+  second = tree.derive(company)
+  _ = tree.remove(first, 0)
+  tree.move(first, 1, 0)
+  tree.insert(second, 1, 'y')
+
+  expect tree.adopt(first).is_empty()
+  expect words(tree, [company, first, second]) == "cb cb ycb"
+}
+
+test "additions follow the nearest earlier survivor at any depth" {
+  var (tree, company, region, branch) = three_levels("abcd")
+  shop = tree.derive(region)
+  kiosk = tree.derive(shop)
+  for _ in 0..2 { _ = tree.remove(branch, 1) }
+  tree.move(branch, 0, 1)
+  tree.insert(shop, 1, 'x')
+  tree.insert(shop, 3, 'y')
+  tree.insert(kiosk, 5, 'k')
+  expect word(tree, kiosk) == "axbyckd"
+
+  expect tree.adopt(branch).is_empty()
+  expect words(tree, [company, region, branch, shop, kiosk]) == "abcd da da daxy daxyk"
+}
+
+test "a single promotion goes by how the lists read just before it" {
+  var (tree, _, first, second) = two_branches(is_a_newest: false)
+  expect tree.promote(first_override(tree, first, :move)).is_empty()
+  expect word(tree, second) == "byca"
+  expect tree.promote(first_override(tree, first, :removal)).is_empty()
+  expect word(tree, second) == "yca"
 }
 
 test "one list's new orphans come oldest item first, without those that were waiting" {
