@@ -250,6 +250,31 @@ pub fn my_addition_stays_attached_in_an_adoption(
     or (anchor is some(item) and tree.position_of(mine.list, item) is none)
 }
 
+// After an adoption, my addition, moved item or orphan comes just after the nearest earlier item of
+// my list that survived it, or at the front. That goes by how my list read just before the call.
+// The parent's own items are left out, and so is an orphan, kept or not, whose original comes back.
+pub fn my_item_follows_the_nearest_survivor(
+  edit tree: Tree<Int>,
+  mine: Override,
+  list: ListId,
+) -> Bool {
+  claim result
+
+  if not tree.has_override(mine) or mine.kind == :removal { return true }
+  if tree.parent(list) == mine.list { return true }
+  was = items_in(tree, mine.list)
+  was_at = tree.position_of(mine.list, mine.item) else return false
+  _ = tree.adopt(list) catch _ { return true }
+
+  // Only a moved item can go. A replacement is attached if the call has made it an orphan.
+  now = items_in(tree, mine.list)
+  at = tree.position_of(mine.list, mine.item) else return mine.kind == :move
+  parent = tree.parent(mine.list) else return false
+  is_replacement = mine.kind != :move and tree.position_of(parent, mine.item) is not none
+  if is_replacement and list != mine.list { return true }
+  now.get(at - 1) == was[..was_at].last_where(item => now.has(item))
+}
+
 // When any list removes an item, all my other items stay, in their order. So an addition that was
 // attached to that item now comes just after the nearest earlier survivor.
 pub fn survivors_keep_their_order(

@@ -77,12 +77,25 @@ pub fn World.apply(edit self, list: ListId, action: Action) -> List<Override> {
 // Generated lists of steps are mostly short, and some cases take a dozen steps to set up.
 pub fn long_history(seed: Int) -> List<Step> {
   var rng = random.new(u64(seed))
-  List.filled_by(135, _ => Step {
-    verb: Verb.all[rng.below(Verb.all.size)],
+  List.filled_by(135, _ => random_step(edit rng, Verb.all))
+}
+
+// Lengthens the base, piles up overrides in all the lists, and then adopts one that has a sibling.
+// A long history seldom adopts more than a few overrides at once.
+pub fn busy_adoption(seed: Int) -> List<Step> {
+  var rng = random.new(u64(seed))
+  List.filled_by(9, _ => Step { ..random_step(edit rng, [:insert]), list: 0 })
+    + List.filled_by(40, _ => random_step(edit rng, [:insert, :remove, :replace, :move]))
+    + [Step { verb: :adopt, list: if rng.below(2) == 0 { 2 } else { 4 }, first: 0, second: 0 }]
+}
+
+fn random_step(edit rng: random.Rng, verbs: [Verb]) -> Step {
+  Step {
+    verb: verbs[rng.below(verbs.size)],
     list: u8(rng.below(256)),
     first: u8(rng.below(256)),
     second: u8(rng.below(256)),
-  })
+  }
 }
 
 pub data Row { item: ItemId, value: Int, origin: Origin? }

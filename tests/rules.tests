@@ -4,13 +4,18 @@
 import inherit { ItemId, ListId, Override, Tree }
 import random
 
-import ./actions { Action, Step, World, long_history }
+import ./actions { Action, Step, World, busy_adoption, long_history }
 
 test "the rules hold in any history" (steps: List<Step>) { check_history(World.new(), steps) }
 
 test "the rules hold in long histories" {
   set_time_limit(120s)
   for seed in 0..100 { check_history(World.new(), long_history(seed)) }
+}
+
+test "the rules hold when lists with many overrides are adopted" {
+  set_time_limit(120s)
+  for seed in 6000..6200 { check_history(World.new(), busy_adoption(seed)) }
 }
 
 test "the rules hold in a tree that's loaded from damaged text" {
@@ -76,6 +81,7 @@ fn check_history(take start: World, steps: [Step]) {
       check_replaced_items_stay(before.tree, world.tree, list)
       if list == top { continue }
       check_own_work_is_kept(before.tree, world.tree, list)
+      check_attached_items_follow(before.tree, world.tree, list)
 
       // A list that promotes an override reads as it did, and so do the lists below it.
       is_shielded = is_promotion and is_below(world.tree, list, edited)
@@ -164,6 +170,18 @@ fn check_own_work_is_kept(before: Tree<Int>, after: Tree<Int>, list: ListId) {
     if override.kind == :replacement and after.position_of(parent, override.item) is none {
       expect after.orphans().has(Override { ..override, kind: :orphan })
     }
+  }
+}
+
+// Each of my additions, moved items and orphans comes just after the nearest earlier item of my
+// list that survived the call, or at the front.
+fn check_attached_items_follow(before: Tree<Int>, after: Tree<Int>, list: ListId) {
+  (was, now) = (items(before, list), items(after, list))
+  for override in after.overrides(list) {
+    if override.kind is :removal | :replacement { continue }
+    was_at = was.find(override.item) else panic("only a list's own edit gives it such an item")
+    at = now.find(override.item) else panic("a list has what it added, moved or has as an orphan")
+    expect now.get(at - 1) == was[..was_at].last_where(item => now.has(item))
   }
 }
 
