@@ -21,6 +21,7 @@
 15. Every id means the same in the loaded tree, and an item's number is never given out again, even if the item had left every list before the save.
 16. Once a list has been adopted, it has no overrides, and its parent reads exactly as the list did: the same items, in the same order, with the same values.
 17. Adopting a list never changes how that list reads.
+18. After an adoption, my addition, moved item or orphan comes just after the nearest earlier item of my list that survived it, or at the front. That goes by how my list read just before the call, at any depth. The exceptions are the parent's own items, and an orphan, kept or not, whose original comes back.
 
 ## Other rules
 - An orphan stays in its list, where it was, so a caller who ignores the report loses nothing.
@@ -36,7 +37,7 @@
 - If its original comes back, an orphan is a replacement again, even if it was kept. It stays where it is, which counts as a move if the parent has it elsewhere.
 - A promotion is an edit of the parent. So a promoted replacement overwrites the parent's replacement or addition, a promoted removal removes the parent's addition, and a promoted addition or move can come between the parent's additions and their anchors. README.md says which promotions are refused.
 - A promoted addition or move goes just after the nearest earlier item that the list inherits in place, or to the front. Promoting an orphan puts the item back in the parent in the same way.
-- Adopting a list promotes its overrides one after another, in the order that `overrides` gives them, and the other lists follow each in turn. So a kept orphan whose original comes back is a replacement for the rest of the call, and a later promotion can come between it and its old anchor.
+- The other lists follow each of an adoption's promotions in turn. So an orphan, kept or not, whose original comes back is a replacement for the rest of the call, and a later promotion can come between it and its old anchor.
 - If several of the parent's overrides are in the way of an adoption, the refusal gives that of the oldest item.
 - An id from another tree isn't detected, as README.md warns.
 - A list stays where it was derived. There's no call to delete a list or give it another parent.

@@ -49,7 +49,7 @@ demo/main.stet is a longer program, which also shows where each item came from.
 | `overrides(list)`, `has_override(override)` | Gives a list's differences from its parent, each as `Override { list, item, kind }`. |
 | `revert(override)` | Drops an override. |
 | `promote(override)` | Makes it in the parent instead, unless the parent's own override is in the way. The list itself reads as it did. |
-| `adopt(list)` | Promotes all of a list's overrides, in the order that `overrides` gives them, so that its parent reads as it does. Returns the new orphans in other lists, in the order that `orphans` gives them. |
+| `adopt(list)` | Promotes all of a list's overrides, so that its parent reads as it does. The removals go first and then the others, each group in the order that `overrides` gives them. Returns the new orphans in other lists, in the order that `orphans` gives them. |
 | `orphans()`, `keep(orphan)` | Lists the tree's orphans, and accepts one as an addition. |
 | `save()`, `Tree<T>.load(text)` | Turns the whole tree into JSON text, and that text into a new tree. |
 | `list.number()`, `item.number()` | Writes an id down as a whole number. Lists are numbered from 0 in the order they were made, and so are items. |
@@ -62,13 +62,13 @@ An edit with a bad position, or of an override that no longer exists, fails with
 
 Their refusal is `:in_the_way(override)`, which gives the parent's override, so that you can show it, revert it or, if it's an orphan, keep it. A kept orphan is an addition, and isn't in the way. Any other promotion goes ahead, over whatever change the parent has made to that item.
 
-`adopt` promotes all or nothing. If any of its promotions would be refused, it fails with the first such refusal, and changes nothing.
+`adopt` promotes all or nothing. If any of its promotions would be refused, it fails with the refusal for the oldest item, and changes nothing.
 
 A list's or an item's id only means something in the tree that it came from, and in copies that were made or saved after it was given out. So if you undo by going back to a copy or an older text, drop the newer ids. In any other tree an id may name a different list or item, which isn't detected, and a `ListId` that names nothing there panics.
 
 ## How edits flow down
 
-- **An addition is attached to the item before it,** or to the front. It goes along when an ancestor moves that item, and what an ancestor inserts there comes after it. If that item is removed, it attaches to the nearest earlier survivor, or to the front, and additions keep their order.
+- **An addition is attached to the item before it,** or to the front. It goes along when an ancestor moves that item, and what an ancestor inserts there comes after it. If that item is removed, it attaches to the nearest earlier survivor, or to the front, and additions keep their order. In an adoption, that goes by how the addition's list read just before the call.
 - **A list's own replacement or move wins** over an ancestor's.
 - **A replacement whose original disappears becomes an *orphan*.** It stays in its list, where it was. The `remove`, `revert`, `promote` or `adopt` that caused it returns it, and `orphans()` lists it until it's kept, reverted, promoted or removed, or its original comes back.
 

@@ -416,9 +416,10 @@ pub fn Tree.promote(edit self, override: Override) -> List<Override> fails Refus
   []
 }
 
-// Promotes all of a list's overrides, in the order that `overrides` gives them, so that its parent
-// reads as it does. The orphans that this makes in other lists are returned, in the order that
-// `orphans` gives them. If any of the promotions would be refused, none is made.
+// Promotes all of a list's overrides, so that its parent reads as it does. The removals go first
+// and then the others, each group in the order that `overrides` gives them. The orphans that this
+// makes in other lists are returned, in the order that `orphans` gives them. If any of the
+// promotions would be refused, none is made.
 pub fn Tree.adopt(edit self, list: ListId) -> List<Override> fails Refusal {
   claim fails
     == any override: Override { override.list == list and (old self).is_blocked(override) }
@@ -442,7 +443,7 @@ pub fn Tree.adopt(edit self, list: ListId) -> List<Override> fails Refusal {
     identical(self, old self)
   }
 
-  overrides = @overrides(list)
+  var overrides = @overrides(list)
 
   // No promotion puts anything in the way of a later one, so they can all be checked first.
   for at, override in overrides {
@@ -450,6 +451,9 @@ pub fn Tree.adopt(edit self, list: ListId) -> List<Override> fails Refusal {
 
     if @in_the_way_of(override) is some(own) { fail :in_the_way(own) }
   }
+
+  // An item that loses its anchor has to find the nearest earlier survivor before anything moves.
+  overrides.sort_by(override => override.kind != :removal)
 
   var orphans = List<Override>()
   proof starts_adopting(self, list)

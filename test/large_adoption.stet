@@ -19,6 +19,10 @@ fn main() {
   start = Clock.monotonic()
   orphans = tree.adopt(branch)
   adopted = Clock.monotonic()
+  for override in looped.overrides(branch) {
+    if override.kind == :removal { _ = looped.promote(override) }
+  }
+
   for override in looped.overrides(branch) { _ = looped.promote(override) }
   (adopting, looping) = (adopted - start, Clock.monotonic() - adopted)
   Console.print("30,000 overrides: adopted in {adopting}, promoted one by one in {looping}")

@@ -235,15 +235,22 @@ fn compare_history(steps: [Step]) -> List<Outcome> {
 }
 
 fn compare_with_loop(tree: Tree<Int>, list: ListId) -> Outcome {
-  var adopted = copy tree, looped = copy tree
+  // The refusal is that of the oldest item, whatever kind of override meets it.
+  var adopted = copy tree, oldest_first = copy tree
   for override in tree.overrides(list) {
-    _ = looped.promote(override) catch refusal {
+    _ = oldest_first.promote(override) catch refusal {
       expect adopted.adopt(list) fails refusal
       expect adopted.save() == tree.save()
       return :refused
     }
   }
 
+  var looped = copy tree
+  for override in tree.overrides(list) {
+    if override.kind == :removal { _ = looped.promote(override) }
+  }
+
+  for override in looped.overrides(list) { _ = looped.promote(override) }
   reported = adopted.adopt(list)
   expect adopted.save() == looped.save()
   expect reported == looped.orphans().filter(orphan => not tree.has_override(orphan))

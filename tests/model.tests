@@ -3,13 +3,18 @@
 
 import inherit { ItemId, Kind, ListId, Origin, Override }
 
-import ./actions { Action, Step, World, long_history }
+import ./actions { Action, Step, World, busy_adoption, long_history }
 
 test "it agrees with the model in any history" (steps: List<Step>) { compare_history(steps) }
 
 test "it agrees with the model in long histories" {
   set_time_limit(120s)
   for seed in 1000..1200 { compare_history(long_history(seed)) }
+}
+
+test "it agrees with the model when lists with many overrides are adopted" {
+  set_time_limit(120s)
+  for seed in 7000..7100 { compare_history(busy_adoption(seed)) }
 }
 
 fn compare_history(steps: [Step]) {
@@ -45,10 +50,7 @@ fn compare_history(steps: [Step]) {
       :move(from, to) => model.move(list, model.lists[list].items[from], to)
       :revert(override) => model.revert(override)
       :promote(override) => model.promote(override)
-      :adopt => for override in promoted {
-        model.promote(override)
-        model.rebuild_all()
-      }
+      :adopt => model.adopt(list)
       :keep(orphan) => model.lists[list].orphans.swap_remove(orphan.item)
     }
 
@@ -157,6 +159,19 @@ fn Model.promote(edit self, override: Override) {
     :addition | :orphan | :replacement => _ = @lists[list].own_values.swap_remove(item)
     :removal => @lists[list].removed.swap_remove(item)
     :move => @lists[list].attach(item)
+  }
+}
+
+// All the removals are promoted first, and then the overrides that are left.
+fn Model.adopt(edit self, list: ListId) {
+  for removal in @overrides_in_order(list).filter(override => override.kind == :removal) {
+    @promote(removal)
+    @rebuild_all()
+  }
+
+  for override in @overrides_in_order(list) {
+    @promote(override)
+    @rebuild_all()
   }
 }
 
