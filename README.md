@@ -142,9 +142,9 @@ These hold for every tree that the calls can build or load, of any size and dept
 - **A list without overrides equals its parent,** in its items, their order and their values.
 - **A list reads and edits as an ordinary one.** `insert`, `push`, `remove`, `replace` and `move` do just what they would to a `List`, and change no other item's value in any list. A list that isn't the edited one or below it doesn't change. No list has an item twice, and no id is given out twice.
 - **Edits flow down.** A new item appears in every list below. An item that a list hasn't added, removed or replaced is there just when its parent has it, with the parent's value. The parent's items that it hasn't moved come in the parent's order.
-- **Additions stay attached.** When another list is edited, an addition stays just after the same item, or at the front, unless that item has gone. When `remove`, `revert` or `promote` takes an item out, every list's other items keep their order, so the addition then follows the nearest earlier survivor. There are two exceptions:
-  - A promotion or an adoption edits the parent, so it can separate the parent's additions from their items.
-  - If an adoption brings back the original of a kept orphan, that becomes a replacement, and may not stay attached.
+- **Additions stay attached.** When another list is edited, an addition stays just after the same item, or at the front, unless that item has gone. When `remove`, `revert` or `promote` takes an item out, every list's other items keep their order, so the addition then follows the nearest earlier survivor. After an adoption, each addition, moved item and orphan comes just after the nearest earlier item of its list that survived, or at the front, going by how that list read just before the call. There are two exceptions:
+  - A promotion or an adoption edits the parent, so it can separate the parent's additions, moved items and orphans from the items before them.
+  - If an adoption brings back the original of an orphan, kept or not, that becomes a replacement, and may not stay attached.
 - **A list's own work outlasts its ancestors' edits.** A value that it added or replaced stays in it, and a move lasts while the parent has the item. A removal lasts while any ancestor has the item. Once none has, it's forgotten, so another list's promoted orphan can bring the item back. But a child's promotion or adoption edits the list itself. That can overwrite or remove the list's work without a report, within the limits of the next rule.
 - **No call on another list takes away an orphan or a replaced item,** not even a child's promotion. An orphan stays in its list with its value, and stays reported unless its original comes back. An item that a list has replaced stays in it, though a child's promoted replacement changes its value.
 - **Every orphan is reported.** If a replacement's original disappears, the call that caused it returns the orphan. `remove`, `revert`, `promote` and `adopt` return just the new orphans, and the other calls make none. `orphans()` lists every orphan until its own list deals with it, or its original comes back.
@@ -162,8 +162,7 @@ proved.stet states the main rules by the public calls alone. The rest are claims
 These are only tested:
 
 - Just where a promoted or reverted item ends up among the added, moved and removed items beside it, and that the lists below a promoting or adopted list also read as they did.
-- That `adopt` leaves the same tree as promoting the overrides one by one, that its orphans come in order with no repeats, and that its refusal gives the first of several overrides that are in the way.
-- Where another list's addition ends up when an adoption removes the item that it was attached to.
+- That `adopt` leaves the same tree as promoting the removals and then the other overrides one by one, that its orphans come in order with no repeats, and that its refusal gives the first of several overrides that are in the way.
 - That an item which is moved back to its place follows the parent again.
 - That a removal is remembered when a list removes an item that only a higher ancestor still has, or has such a removal promoted to it.
 - That an edit of a tree's own list passes the check of its `ListId`.
@@ -172,4 +171,4 @@ These are only tested:
 - That a loaded tree gives the same origins and order of children, answers later edits as the saved one would, and saves as the same text.
 - Which refusal a bad text gets, its words and the list that it names, and that nothing in an edited text is dropped on the way in.
 
-Besides examples, the tests run generated histories. After each step they check the rules in NOTES.md, compare every list with a plain model, and make every kind of bad call. Some histories reload one of two twin trees after every step, and compare them. Damaged and edited texts have to be refused, or give a sound tree. Others adopt every list after every step, in a copy, and compare that with promoting one by one. test/large_trees.stet reloads the largest trees, test/large_adoption.stet adopts 30,000 overrides, and test/add_package.sh adds the package to a new program. The speeds above are only measured.
+Besides examples, the tests run generated histories. After each step they check the rules in NOTES.md, compare every list with a plain model, and make every kind of bad call. Some histories reload one of two twin trees after every step, and compare them. Damaged and edited texts have to be refused, or give a sound tree. Others adopt every list after every step, in a copy, and compare that with promoting one by one, or pile up overrides and then adopt. test/large_trees.stet reloads the largest trees, test/large_adoption.stet adopts 30,000 overrides, and test/add_package.sh adds the package to a new program. The speeds above are only measured.

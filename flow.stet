@@ -26,6 +26,10 @@ fn pass_down<T: Owned>(
   }
 
   claim every list: ListId {
+    goes_one_way(items_of(old layers, list), items_of(layers, list), first_edit is :removed(_, _))
+  }
+
+  claim every list: ListId {
     if shape.parent_of(list) == top {
       layers[list.index].has_followed((old layers)[list.index], first_edit)
     }
@@ -66,6 +70,10 @@ fn pass_down<T: Owned>(
           identical(layers[list.index], (old layers)[list.index])
         }
       }
+    }
+
+    invariant every list: ListId {
+      goes_one_way(items_of(old layers, list), items_of(layers, list), first_edit is :removed(_, _))
     }
 
     invariant every list: ListId {

@@ -10,8 +10,9 @@ import json { Json }
 
 import ./item_id
 import ./items {
-  can_edit, edited, inserted, is_like, move_keeps_others, moved, others_keep_their_order, removed,
-  same_but, subject,
+  can_edit, edited, goes_one_way, inserted, is_like, is_thinned, nearest_survivor, same_survivor,
+  thinned_twice, thinning_closes_up, unchanged_is_thinned, move_keeps_others, moved,
+  others_keep_their_order, removed, same_but, subject,
 }
 import ./layer {
   Change, Layer, no_changes_equals_parent, same_changes_but, unchanged_keeps_own_work,
@@ -399,6 +400,7 @@ pub fn Tree.promote(edit self, override: Override) -> List<Override> fails Refus
   }
 
   claim @keeps_to_its_kind(old self, override.kind) and @items_made == old @items_made
+  claim override.kind == :removal or reports(old @layers, @layers, [])
   claim if override.kind == :move and @shape.parent_of(override.list) is some(parent) {
     identical(@layers[parent.index].changes, (old @layers)[parent.index].changes)
   }
@@ -436,6 +438,7 @@ pub fn Tree.adopt(edit self, list: ListId) -> List<Override> fails Refusal {
   claim if succeeds {
     @has_adopted(old self, list)
       and @spares_all_but(old self, list)
+      and @keeps_all_attached(old self, list)
       and reports(old @layers, @layers, result)
   }
 
@@ -459,7 +462,9 @@ pub fn Tree.adopt(edit self, list: ListId) -> List<Override> fails Refusal {
   proof starts_adopting(self, list)
   for at, override in overrides {
     invariant @is_adopting(old self, list) and reports(old @layers, @layers, orphans)
-    invariant @spares_all_but(old self, list)
+    invariant @spares_all_but(old self, list) and @keeps_all_attached(old self, list)
+    invariant @has_only_thinned(old self, list)
+      or every i in at..overrides.size { overrides[i].kind != :removal }
     invariant @items_made == old @items_made and (at > 0 or identical(self, old self))
     invariant every i in 0..overrides.size { @holds(overrides[i]) == (i >= at) }
 
@@ -468,6 +473,7 @@ pub fn Tree.adopt(edit self, list: ListId) -> List<Override> fails Refusal {
     orphans.append(@promote(override))
     proof adopts_one_more(old self, before, self, override)
     proof spares_once_more(old self, before, self, override)
+    proof stays_attached_once_more(old self, before, self, override)
   }
 
   proof ends_adopting(old self, self, list)
@@ -603,6 +609,13 @@ fn Tree.promote_move(edit self, override: Override, parent: ListId) {
   proof no_removal_goes_stale(@shape, old @layers, @layers)
   proof values_stay(@shape, old @layers, @layers, parent, item)
   proof same_values(@shape, old @layers, @layers, item)
+
+  // These steps make the proof quicker.
+  prove @reads_as(old self, list)
+  prove @has_dropped(old self, override) by { loses_just_a_move(old self, self, override) }
+  prove every other: ListId {
+    other == parent or goes_one_way((old self).items(other), @items(other), is_removal: false)
+  }
 }
 
 // Returns the kind of a list's override of an item, apart from a move.
@@ -746,6 +759,10 @@ fn Tree.take_out(
   claim @is_edit_of(old self, list, item, item) and reports(old @layers, @layers, result)
   claim @layers[list.index].value(item) is none
     and @layers[list.index].has_removed(item) == is_override
+  claim every other: ListId {
+    other == list or goes_one_way((old self).items(other), @items(other), is_removal: true)
+  }
+
   claim every child: ListId {
     if @shape.parent_of(child) == list and not (old self).items(child).has(item) {
       @items(child) == (old self).items(child)

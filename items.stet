@@ -42,6 +42,45 @@ pub spec fn same_but(before: [ItemId], after: [ItemId], item: ItemId) -> Bool {
   before.filter(other => other != item) == after.filter(other => other != item)
 }
 
+// Whether a list has only lost items, so that the rest are in the order that they were.
+pub spec fn is_thinned(before: [ItemId], after: [ItemId]) -> Bool {
+  opaque
+
+  (every item in after { before.has(item) }) and every j in 0..after.size {
+    every i in 0..j { comes_before(before, after[i], after[j]) }
+  }
+}
+
+spec fn comes_before(items: [ItemId], first: ItemId, second: ItemId) -> Bool {
+  every j in 0..items.size {
+    every i in 0..items.size {
+      if items[i] == first and items[j] == second { i < j }
+    }
+  }
+}
+
+// Whether a removal has only thinned a list, or any other edit has left it all of its items.
+pub spec fn goes_one_way(before: [ItemId], after: [ItemId], is_removal: Bool) -> Bool {
+  after == before or if is_removal { is_thinned(before, after) } else { keeps_all(before, after) }
+}
+
+spec fn keeps_all(before: [ItemId], after: [ItemId]) -> Bool {
+  opaque
+
+  every item in before { after.has(item) }
+}
+
+// Returns the last item before a position of `before` that's still in `after`.
+pub spec fn nearest_survivor(before: [ItemId], after: [ItemId], at: Int) -> ItemId? {
+  decreases at
+
+  claim if 0 <= at <= before.size { result == before[..at].last_where(item => after.has(item)) }
+
+  if at <= 0 { return none }
+  earlier = try before.get(at - 1)
+  if after.has(earlier) { earlier } else { nearest_survivor(before, after, at - 1) }
+}
+
 pub spec fn has_no_repeats(items: [ItemId]) -> Bool {
   every j in 0..items.size {
     every i in 0..j { items[i] != items[j] }
@@ -111,4 +150,52 @@ pub proof fn move_keeps_others(items: [ItemId], from: Int, to: Int) {
   item = items[from]
   rest = removed(items, from)
   prove same_but(items, rest, item)
+}
+
+pub proof fn edit_goes_one_way(items: [ItemId], change: Edit) {
+  require has_no_repeats(items), can_edit(items, change)
+
+  claim goes_one_way(items, edited(items, change), change is :removed(_, _))
+}
+
+pub proof fn thinned_twice(first: [ItemId], second: [ItemId], third: [ItemId]) {
+  require is_thinned(first, second), is_thinned(second, third)
+
+  claim is_thinned(first, third)
+}
+
+pub proof fn unchanged_is_thinned(items: [ItemId]) {
+  require has_no_repeats(items)
+
+  claim is_thinned(items, items)
+}
+
+// In a list that has only been thinned, every item comes just after its nearest earlier survivor.
+// The items in `from..was_at` are known to have gone.
+pub proof fn thinning_closes_up(
+  before: [ItemId],
+  after: [ItemId],
+  was_at: Int,
+  at: Int,
+  from: Int,
+) {
+  require has_no_repeats(before), is_thinned(before, after)
+  require 0 <= from <= was_at < before.size, after.get(at) == before[was_at]
+  require every i in from..was_at { not after.has(before[i]) }
+  decreases from
+
+  claim after.get(at - 1) == nearest_survivor(before, after, from)
+
+  if from > 0 and not after.has(before[from - 1]) {
+    thinning_closes_up(before, after, was_at, at, from - 1)
+  }
+}
+
+pub proof fn same_survivor(before: [ItemId], one: [ItemId], other: [ItemId], at: Int) {
+  require every item in before { one.has(item) == other.has(item) }
+  decreases at
+
+  claim nearest_survivor(before, one, at) == nearest_survivor(before, other, at)
+
+  if at > 0 { same_survivor(before, one, other, at - 1) }
 }

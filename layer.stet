@@ -5,8 +5,8 @@ part proofs/layer
 
 import ./item_id { ItemId }
 import ./items {
-  can_edit, edited, has_no_repeats, inserted, is_like, moved, move_keeps_others,
-  others_keep_their_order, removed, same_but, subject, swapped,
+  can_edit, edit_goes_one_way, edited, goes_one_way, has_no_repeats, inserted, is_like, moved,
+  move_keeps_others, others_keep_their_order, removed, same_but, subject, swapped,
 }
 import ./order {
   Edit, Order, Swap, attached_if_not_split, attached_if_unchanged, has_its_rows, inherited_items,
@@ -230,6 +230,7 @@ internal fn Layer.follow(edit self, parent_edit: Edit) -> Effect {
       // The swap only cuts the list just before an inherited item, so additions go with their
       // anchors.
       proof attached_if_not_split(old @order, change)
+      proof edit_goes_one_way(old @order.items, change)
       :edited(change)
     }
   }
@@ -254,6 +255,7 @@ fn Layer.follow_insertion(edit self, parent_at: Int, item: ItemId) -> Effect {
     new_at = @order.inherit(parent_at, item)
     proof attached_if_not_split(old @order, :inserted(new_at, item))
     proof others_keep_their_order(old @order.items, :inserted(new_at, item))
+    proof edit_goes_one_way(old @order.items, :inserted(new_at, item))
     return :edited(:inserted(new_at, item))
   }
 
@@ -279,6 +281,7 @@ fn Layer.follow_removal(edit self, parent_at: Int, item: ItemId) -> Effect {
   @order.remove(at, item)
   proof attached_if_not_split(old @order, :removed(at, item))
   proof others_keep_their_order(old @order.items, :removed(at, item))
+  proof edit_goes_one_way(old @order.items, :removed(at, item))
   :edited(:removed(at, item))
 }
 
@@ -361,6 +364,7 @@ pub spec fn Layer.has_followed(self, before: Layer<T>, parent_edit: Edit) -> Boo
     and @order.parent == edited(before.order.parent, parent_edit)
     and @keeps_own_work(before, subject(parent_edit))
     and @has_same_removals(before)
+    and goes_one_way(before.order.items, @order.items, parent_edit is :removed(_, _))
     and (not before.order.ignores(parent_edit) or @order.items == before.order.items)
     and @order.is_ready_to_settle(before.order, parent_edit)
 }

@@ -5,12 +5,12 @@
 // rules.stet. Each holds for every tree that those calls can build or load.
 
 import ./inherit {
-  ItemId, Kind, ListId, Override, Tree, adoption_keeps_mine, adoption_keeps_my_anchor,
+  ItemId, Kind, ListId, Override, Tree, adoption_keeps_mine, adoption_keeps_mine_attached,
   is_inherited_from, items_have_values, keeps_other_items, same_anchor, same_if_saved_alike,
 }
 import ./shape { Shape }
 import ./sparse { one_more }
-import ./items { others_keep_their_order, same_but }
+import ./items { nearest_survivor, others_keep_their_order, same_but }
 
 pub fn no_overrides_equals_parent(tree: Tree<Int>, list: ListId) -> Bool {
   claim result
@@ -226,30 +226,6 @@ pub fn my_addition_stays_attached(
     or (anchor is some(item) and tree.position_of(mine.list, item) is none)
 }
 
-// The same holds across all of an adoption's promotions, unless one of them brings back the
-// original of my kept orphan, which is then no longer an addition.
-pub fn my_addition_stays_attached_in_an_adoption(
-  edit tree: Tree<Int>,
-  mine: Override,
-  list: ListId,
-) -> Bool {
-  claim result
-
-  if not tree.has_override(mine) or mine.kind != :addition { return true }
-  if list == mine.list or tree.parent(list) == mine.list { return true }
-  was_at = tree.position_of(mine.list, mine.item) else return false
-  anchor = tree.item_at(mine.list, was_at - 1)
-  _ = tree.adopt(list) catch _ { return true }
-
-  proof adoption_keeps_mine(old tree, tree, list, mine)
-  at = tree.position_of(mine.list, mine.item) else return false
-  parent = tree.parent(mine.list) else return false
-  if tree.position_of(parent, mine.item) is not none { return true }
-  proof adoption_keeps_my_anchor(old tree, tree, list, mine, was_at, at)
-  tree.item_at(mine.list, at - 1) == anchor
-    or (anchor is some(item) and tree.position_of(mine.list, item) is none)
-}
-
 // After an adoption, my addition, moved item or orphan comes just after the nearest earlier item of
 // my list that survived it, or at the front. That goes by how my list read just before the call.
 // The parent's own items are left out, and so is an orphan, kept or not, whose original comes back.
@@ -265,6 +241,10 @@ pub fn my_item_follows_the_nearest_survivor(
   was = items_in(tree, mine.list)
   was_at = tree.position_of(mine.list, mine.item) else return false
   _ = tree.adopt(list) catch _ { return true }
+
+  proof if list != mine.list {
+    adoption_keeps_mine_attached(old tree, tree, list, mine, was_at)
+  }
 
   // Only a moved item can go. A replacement is attached if the call has made it an orphan.
   now = items_in(tree, mine.list)

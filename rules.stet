@@ -170,6 +170,7 @@ spec fn Tree.has_promoted(self, before: Tree<T>, override: Override) -> Bool {
     and every list: ListId {
       if @has_list(list) and list != parent and list != override.list {
         @spares(before, parent, list, touched_by(override))
+          and goes_one_way(before.items(list), @items(list), override.kind == :removal)
       }
     }
 }
@@ -220,9 +221,7 @@ spec fn Tree.adoption_spares(self, before: Tree<T>, adopted: ListId, list: ListI
     }
   } else if @shape.parent_of(adopted) is some(parent) and @shape.is_below(list, parent) {
     every item: ItemId {
-      @keeps_item(before, list, item)
-        and @keeps_placing(before, list, item)
-        and @keeps_anchor(before, list, item)
+      @keeps_item(before, list, item) and @keeps_placing(before, list, item)
     }
   } else {
     identical(@layers[list.index], before.layers[list.index]) and @reads_as(before, list)
@@ -248,17 +247,29 @@ spec fn Tree.keeps_placing(self, before: Tree<T>, list: ListId, item: ItemId) ->
   @holds(override) or not before.holds(override)
 }
 
-// Whether an item that's still an addition comes just after the same item as before, or is still at
-// the front, unless that item has gone.
-spec fn Tree.keeps_anchor(self, before: Tree<T>, list: ListId, item: ItemId) -> Bool {
+// Whether adopting a list has kept the attached items of all the other lists in their places, apart
+// from the parent's.
+spec fn Tree.keeps_all_attached(self, before: Tree<T>, adopted: ListId) -> Bool {
+  every list: ListId {
+    if @is_bystander(list, adopted) { @follows_survivors(before, list) }
+  }
+}
+
+// Whether a list is neither the adopted one nor its parent.
+spec fn Tree.is_bystander(self, list: ListId, adopted: ListId) -> Bool {
+  @has_list(list) and list != adopted and @shape.parent_of(adopted) != list
+}
+
+// Whether each of a list's additions, moved items and orphans comes just after the nearest earlier
+// item of `before` that the list still has, or at the front if there's none.
+spec fn Tree.follows_survivors(self, before: Tree<T>, list: ListId) -> Bool {
   opaque
 
   (was, now) = (before.items(list), @items(list))
-  not @holds(Override { list, item, kind: :addition }) or every was_at in 0..was.size {
+  @has_list(list) and every was_at in 0..was.size {
     every at in 0..now.size {
-      if was[was_at] == item and now[at] == item {
-        now.get(at - 1) == was.get(was_at - 1)
-          or (was.get(was_at - 1) is some(anchor) and not now.has(anchor))
+      if was[was_at] == now[at] and @layers[list.index].order.places(now[at]) {
+        now.get(at - 1) == nearest_survivor(was, now, was_at)
       }
     }
   }

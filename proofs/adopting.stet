@@ -23,6 +23,13 @@ spec fn Tree.has_handed_up(self, start: Tree<T>, list: ListId, item: ItemId) -> 
   start.has_changed(list, item) and not @has_changed(list, item)
 }
 
+// What holds for as long as only removals have been promoted.
+spec fn Tree.has_only_thinned(self, start: Tree<T>, adopted: ListId) -> Bool {
+  every list: ListId {
+    if @is_bystander(list, adopted) { is_thinned(start.items(list), @items(list)) }
+  }
+}
+
 // What `promote` claims of a call that succeeds.
 spec fn Tree.is_promotion_of(self, before: Tree<T>, promoted: Override) -> Bool {
   parent = @shape.parent_of(promoted.list) else return false
@@ -30,6 +37,7 @@ spec fn Tree.is_promotion_of(self, before: Tree<T>, promoted: Override) -> Bool 
     and @has_promoted(before, promoted)
     and @spares_the_parent(before, promoted)
     and @keeps_to_its_kind(before, promoted.kind)
+    and (promoted.kind == :removal or reports(before.layers, @layers, []))
     and (promoted.kind != :move
       or identical(@layers[parent.index].changes, before.layers[parent.index].changes))
 }
@@ -38,6 +46,13 @@ proof fn starts_adopting<T: Owned>(tree: Tree<T>, list: ListId) {
   require tree.has_list(list)
 
   claim tree.is_adopting(tree, list), tree.spares_all_but(tree, list)
+  claim tree.has_only_thinned(tree, list), tree.keeps_all_attached(tree, list)
+
+  prove every other: ListId { is_thinned(tree.items(other), tree.items(other)) } by {
+    unchanged_is_thinned(tree.items(other))
+  }
+
+  attached_if_thinned(tree, tree, list)
 }
 
 proof fn stays_unblocked<T: Owned>(start: Tree<T>, tree: Tree<T>, override: Override) {
@@ -186,12 +201,9 @@ proof fn spares_once_more<T: Owned>(
     } else if after.shape.parent_of(adopted) is some(parent)
         and after.shape.is_below(list, parent) {
       prove every item: ItemId {
-        after.keeps_item(start, list, item)
-          and after.keeps_placing(start, list, item)
-          and after.keeps_anchor(start, list, item)
+        after.keeps_item(start, list, item) and after.keeps_placing(start, list, item)
       } by {
         keeps_item_once_more(start, before, after, promoted, list, item)
-        keeps_anchor_once_more(start, before, after, promoted, list, item)
       }
     }
   }
@@ -218,29 +230,99 @@ proof fn keeps_item_once_more<T: Owned>(
   }
 }
 
-proof fn keeps_anchor_once_more<T: Owned>(
+// The removals come first, and reorder nothing, so they leave every item just after its nearest
+// earlier survivor. The other promotions take nothing out, and never part an item from its anchor.
+proof fn stays_attached_once_more<T: Owned>(
   start: Tree<T>,
   before: Tree<T>,
   after: Tree<T>,
   promoted: Override,
-  list: ListId,
-  item: ItemId,
 ) {
-  require before.is_adopting(start, promoted.list), after.is_promotion_of(before, promoted)
-  require list != promoted.list, after.shape.parent_of(promoted.list) != list
-  require before.keeps_anchor(start, list, item)
+  adopted = promoted.list
 
-  claim after.keeps_anchor(start, list, item)
+  require before.is_adopting(start, adopted), after.is_promotion_of(before, promoted)
+  require before.keeps_all_attached(start, adopted)
+  require promoted.kind != :removal or before.has_only_thinned(start, adopted)
 
-  addition = Override { list, item, kind: :addition }
-  if after.holds(addition) {
-    prove before.holds(addition), before.items(list).has(item)
-    if before.items(list).find(item) is some(at) { same_anchor(before, after, addition, at) }
+  claim after.keeps_all_attached(start, adopted)
+  claim promoted.kind != :removal or after.has_only_thinned(start, adopted)
 
-    // An anchor that has gone doesn't come back.
-    if start.items(list).find(item) is some(at) and start.items(list).get(at - 1) is some(anchor) {
-      is_touched_once(start, before, after, promoted, anchor)
-      prove before.items(list).has(anchor) or not after.items(list).has(anchor)
+  if promoted.kind == :removal {
+    prove every list: ListId {
+      if after.is_bystander(list, adopted) { is_thinned(start.items(list), after.items(list)) }
+    } by {
+      if after.items(list) != before.items(list) {
+        thinned_twice(start.items(list), before.items(list), after.items(list))
+      }
+    }
+
+    attached_if_thinned(start, after, adopted)
+  } else {
+    prove every list: ListId {
+      if after.is_bystander(list, adopted) { after.follows_survivors(start, list) }
+    } by {
+      // An item that has gone doesn't come back.
+      prove every item in start.items(list) {
+        before.items(list).has(item) == after.items(list).has(item)
+      } by {
+        is_touched_once(start, before, after, promoted, item)
+      }
+
+      attached_if_none_leave(start, before, after, list)
+    }
+  }
+}
+
+proof fn attached_if_thinned<T: Owned>(start: Tree<T>, tree: Tree<T>, adopted: ListId) {
+  require tree.has_only_thinned(start, adopted)
+
+  claim every list: ListId {
+    if tree.is_bystander(list, adopted) { tree.follows_survivors(start, list) }
+  } by {
+    (was, now) = (start.items(list), tree.items(list))
+    prove every was_at in 0..was.size {
+      every at in 0..now.size {
+        if was[was_at] == now[at] { now.get(at - 1) == nearest_survivor(was, now, was_at) }
+      }
+    } by {
+      thinning_closes_up(was, now, was_at, at, was_at)
+    }
+  }
+}
+
+proof fn attached_if_none_leave<T: Owned>(
+  start: Tree<T>,
+  before: Tree<T>,
+  after: Tree<T>,
+  list: ListId,
+) {
+  (first, was, now) = (start.items(list), before.items(list), after.items(list))
+
+  require before.follows_survivors(start, list), after.stays_attached(before, list)
+  require every item in first { was.has(item) == now.has(item) }
+  require every item in was { now.has(item) }
+  require every item: ItemId {
+    if after.layers[list.index].is_orphan(item) { before.layers[list.index].is_orphan(item) }
+  }
+
+  claim after.follows_survivors(start, list)
+
+  order = before.layers[list.index].order
+  prove every first_at in 0..first.size {
+    every at in 0..now.size {
+      if first[first_at] == now[at] and after.layers[list.index].order.places(now[at]) {
+        now.get(at - 1) == nearest_survivor(first, now, first_at)
+      }
+    }
+  } by {
+    same_survivor(first, was, now, first_at)
+    inherited_items(order, now[at])
+    prove order.places(now[at])
+    if was.find(now[at]) is some(was_at) {
+      prove order.is_attached(was_at)
+      unfold order.stays_attached_in(now)
+      prove now.get(at - 1) == was.get(was_at - 1)
+      prove was.get(was_at - 1) == nearest_survivor(first, was, first_at)
     }
   }
 }
@@ -281,23 +363,31 @@ internal proof fn adoption_keeps_mine<T: Owned>(
   }
 }
 
-internal proof fn adoption_keeps_my_anchor<T: Owned>(
+internal proof fn adoption_keeps_mine_attached<T: Owned>(
   before: Tree<T>,
   after: Tree<T>,
   adopted: ListId,
   mine: Override,
   was_at: Int,
-  at: Int,
 ) {
-  require after.spares_all_but(before, adopted), after.holds(mine), mine.kind == :addition
-  require mine.list != adopted, after.shape.parent_of(adopted) != mine.list
+  (list, item, kind) = (mine.list, mine.item, mine.kind)
+  (was, now) = (before.items(list), after.items(list))
 
-  (was, now) = (before.items(mine.list), after.items(mine.list))
+  require after.has_adopted(before, adopted), after.spares_all_but(before, adopted)
+  require after.keeps_all_attached(before, adopted), after.is_bystander(list, adopted)
+  require before.holds(mine), kind != :removal, was.get(was_at) == item
 
-  require was.get(was_at) == mine.item, now.get(at) == mine.item
+  claim kind == :move or now.has(item)
+  claim every at in 0..now.size {
+    if now[at] == item
+        and (kind == :move
+          or not items_above(after.layers, after.shape.parent_of(list)).has(item)) {
+      now.get(at - 1) == nearest_survivor(was, now, was_at)
+    }
+  }
 
-  claim now.get(at - 1) == was.get(was_at - 1)
-    or (was.get(was_at - 1) is some(anchor) and not now.has(anchor))
-
-  prove after.adoption_spares(before, adopted, mine.list)
+  prove after.adoption_spares(before, adopted, list)
+  prove after.keeps_item(before, list, item), after.keeps_placing(before, list, item)
+  inherited_items(after.layers[list.index].order, item)
+  prove after.follows_survivors(before, list)
 }

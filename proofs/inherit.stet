@@ -243,6 +243,23 @@ proof fn loses_just_a_removal<T: Owned>(before: Tree<T>, after: Tree<T>, removal
   inherited_items(now.order, removal.item)
 }
 
+proof fn loses_just_a_move<T: Owned>(before: Tree<T>, after: Tree<T>, move: Override) {
+  require identical(after.shape, before.shape), before.holds(move), move.kind == :move
+
+  was = before.layers[move.list.index]
+  now = after.layers[move.list.index]
+
+  require now.order.items == was.order.items, not now.order.places(move.item)
+  require every item: ItemId {
+    now.keeps_value(was, item)
+      and (item == move.item or now.keeps_place(was, item))
+      and now.has_removed(item) == was.has_removed(item)
+      and now.order.parent.has(item) == was.order.parent.has(item)
+  }
+
+  claim after.has_dropped(before, move)
+}
+
 // Whether each item that a list gave a value to is still in that list, or in an ancestor.
 spec fn loses_no_item<T: Owned>(shape: Shape, before: [Layer<T>], after: [Layer<T>]) -> Bool {
   before.size == after.size and every list: ListId {
