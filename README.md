@@ -60,9 +60,12 @@ An edit with a bad position, or of an override that no longer exists, fails with
 - A removal, while the parent has its own replacement of that item, or has it as an orphan.
 - A replacement, while the parent has that item as an orphan.
 
-Their refusal is `:in_the_way(override)`, which gives the parent's override, so that you can show it, revert it or, if it's an orphan, keep it. A kept orphan is an addition, and isn't in the way. Any other promotion goes ahead, over whatever change the parent has made to that item.
+Any other promotion goes ahead, over whatever change the parent has made to that item. `adopt` promotes all or nothing. If any of its promotions would be refused, it fails with the refusal for the oldest item, and changes nothing.
 
-`adopt` promotes all or nothing. If any of its promotions would be refused, it fails with the refusal for the oldest item, and changes nothing.
+The refusal is `:in_the_way(override)`, which gives the parent's override. To get past it, choose whose change is to go:
+
+- **To hold on to the parent's value, revert the branch's override,** which is its removal or replacement of that item. An adoption can then take the branch's other changes.
+- **Keeping or reverting the parent's override lets the promotion discard the parent's value,** for good and with no report. `keep` doesn't protect an orphan. It makes it an addition, which is never in the way, so the branch's removal then takes it out, or the branch's replacement overwrites it.
 
 A list's or an item's id only means something in the tree that it came from, and in copies that were made or saved after it was given out. So if you undo by going back to a copy or an older text, drop the newer ids. In any other tree an id may name a different list or item, which isn't detected, and a `ListId` that names nothing there panics.
 

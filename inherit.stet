@@ -54,7 +54,9 @@ pub type Refusal =
   | no_such_position(Int)
   | no_such_override
   | not_an_orphan
-  // The parent's own replacement or orphan, which a promotion would have discarded.
+  // The parent's own replacement or orphan, which a promotion would have discarded. Keeping or
+  // reverting it lets the promotion discard the parent's value. To hold on to that value, revert
+  // the child's removal or replacement of the item instead.
   | in_the_way(Override)
 
 Refusal is Shown {
@@ -382,7 +384,8 @@ pub fn Tree.revert(edit self, override: Override) -> List<Override> fails Refusa
 //
 // A removal is refused while the parent has its own replacement of the item, or has it as an
 // orphan, and a replacement is refused while the parent has it as an orphan. Otherwise they drop or
-// overwrite the parent's own value.
+// overwrite the parent's own value, even an orphan that it has kept. To hold on to that value,
+// revert this list's override instead.
 pub fn Tree.promote(edit self, override: Override) -> List<Override> fails Refusal {
   claim if not (old self).holds(override) {
     fails :no_such_override
@@ -483,7 +486,8 @@ pub fn Tree.adopt(edit self, list: ListId) -> List<Override> fails Refusal {
   orphans
 }
 
-// Accepts an orphan as an addition of its list, so that it's no longer reported.
+// Accepts an orphan as an addition of its list, so that it's no longer reported. It's then no
+// longer in the way of a child's promotion or adoption, which can discard its value with no report.
 pub fn Tree.keep(edit self, orphan: Override) fails Refusal {
   claim fails == not ((old self).holds(orphan) and orphan.kind == :orphan)
   claim if succeeds {

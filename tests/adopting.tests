@@ -196,6 +196,23 @@ test "nothing is adopted while any of the parent's overrides is in the way" {
   expect words(tree, [company, region, branch]) == "ab ADx ADx"
 }
 
+test "the parent's orphan outlasts an adoption if the branch gives way, but not if it's kept" {
+  var (tree, company, region, branch) = three_levels("abc")
+  _ = tree.remove(branch, 1)
+  tree.replace(region, 1, 'R')
+  orphan = tree.remove(company, 1)[0]
+  expect tree.adopt(branch) fails :in_the_way(orphan)
+  var kept = copy tree
+
+  _ = tree.revert(first_override(tree, branch, :removal))
+  expect tree.adopt(branch).is_empty()
+  expect words(tree, [company, region, branch]) == "ac aRc aRc" and tree.orphans() == [orphan]
+
+  kept.keep(orphan)
+  expect kept.adopt(branch).is_empty()
+  expect words(kept, [company, region, branch]) == "ac ac ac"
+}
+
 test "a kept orphan whose original is adopted follows the parent from then on" {
   var (tree, company, first, _) = three_levels("ab")
   second = tree.derive(company)
@@ -241,6 +258,7 @@ fn compare_with_loop(tree: Tree<Int>, list: ListId) -> Outcome {
     _ = oldest_first.promote(override) catch refusal {
       expect adopted.adopt(list) fails refusal
       expect adopted.save() == tree.save()
+      check_giving_way(tree, list)
       return :refused
     }
   }
@@ -258,5 +276,26 @@ fn compare_with_loop(tree: Tree<Int>, list: ListId) -> Outcome {
     0 => :no_orphans
     1 => :one_orphan
     else => :several_orphans
+  }
+}
+
+// This follows README.md's advice for a refusal. Reverting the list's own removal or replacement
+// gets past it, and leaves the parent its override and its value.
+fn check_giving_way(before: Tree<Int>, list: ListId) {
+  var tree = copy before, spared = List<Override>()
+  loop {
+    _ = tree.adopt(list) catch :in_the_way(own) {
+      spared.push(own)
+      mine = tree.overrides(list).first_where(mine => mine.item == own.item and mine.kind != :move)
+      _ = tree.revert(mine else panic("the list has an override of that item"))
+      continue
+    }
+
+    break
+  }
+
+  for own in spared {
+    expect tree.has_override(own)
+    expect tree.value_of(own.list, own.item) == before.value_of(own.list, own.item)
   }
 }
