@@ -1,8 +1,5 @@
 # Notes
 
-## Open questions about the spec
-- What should adopting a list do if the parent's own override is in the way of one of its promotions? The ticket for `adopt` doesn't say. For now the whole call is refused, and nothing changes. Promoting just the others would break rule 16, stopping partway would break rule 8, and overruling the parent would break rule 10 or 11.
-
 ## Rules that must always hold
 1. A list without overrides always equals its parent.
 2. Any list reads and edits by position as an ordinary list does, and editing it changes only it and the lists derived from it.
@@ -22,6 +19,7 @@
 16. Once a list has been adopted, it has no overrides, and its parent reads exactly as the list did: the same items, in the same order, with the same values.
 17. Adopting a list never changes how that list reads.
 18. After an adoption, my addition, moved item or orphan comes just after the nearest earlier item of my list that survived it, or at the front. That goes by how my list read just before the call, at any depth. The exceptions are the parent's own items, and an orphan, kept or not, whose original comes back.
+19. If the parent's override is in the way of any of an adoption's promotions, the whole adoption is refused, and nothing changes. If several are, the refusal gives that of the oldest item, whether a removal or a replacement met it.
 
 ## Other rules
 - An orphan stays in its list, where it was, so a caller who ignores the report loses nothing.
@@ -38,7 +36,6 @@
 - A promotion is an edit of the parent. So a promoted replacement overwrites the parent's replacement or addition, a promoted removal removes the parent's addition, and a promoted addition or move can come between the parent's additions and their anchors. README.md says which promotions are refused.
 - A promoted addition or move goes just after the nearest earlier item that the list inherits in place, or to the front. Promoting an orphan puts the item back in the parent in the same way.
 - The other lists follow each of an adoption's promotions in turn. So an orphan, kept or not, whose original comes back is a replacement for the rest of the call, and a later promotion can come between it and its old anchor.
-- If several of the parent's overrides are in the way of an adoption, the refusal gives that of the oldest item.
 - An id from another tree isn't detected, as README.md warns.
 - A list stays where it was derived. There's no call to delete a list or give it another parent.
 - The saved text depends only on what the tree holds, and not on the order of the edits that led there.

@@ -153,7 +153,7 @@ These hold for every tree that the calls can build or load, of any size and dept
 - **Every orphan is reported.** If a replacement's original disappears, the call that caused it returns the orphan. `remove`, `revert`, `promote` and `adopt` return just the new orphans, and the other calls make none. `orphans()` lists every orphan until its own list deals with it, or its original comes back.
 - **Promoting an override never changes how the list reads,** and nor does `keep`. `promote` and `revert` drop that override and no other of the list's, and `revert` leaves the list's other items in their order. Promoting or reverting a move changes no value in any list, and doing so to a replacement changes no list's order.
 - **An adopted list has no overrides, and its parent reads just as the list did,** with the same ids, order and values. `adopt` never changes how the list itself reads, gives out no id, and changes only the parent and the lists below it. If the list has no overrides, it succeeds and changes nothing.
-- **An edit that's refused changes nothing.** It's refused just when its position or its override is bad, or the parent's replacement or orphan is in the way of a promotion. In that case the refusal gives the parent's override.
+- **An edit that's refused changes nothing.** It's refused just when its position or its override is bad, or the parent's replacement or orphan is in the way of a promotion. In that case the refusal gives the parent's override. If several are in the way of an adoption, it gives that of the oldest item.
 - **The reads are right.** `size`, `get`, `values`, `item_at`, `position_of`, `value_of`, `origin`, `overrides` and `has_override` all agree with the lists described above. But `value_of` also answers for an item that the list lacks, if an ancestor has it. So use `position_of` to ask whether a list has an item.
 - **Only differences are stored.** All that a derived list keeps about an item belongs to one of its overrides.
 - **What's saved is enough to rebuild the tree.** That's each list's parent and differences, and the count of items. Any tree can be rebuilt from those, with the same ids, parents, items, values, overrides and orphans. Writing them as JSON text and reading that back is only tested.
@@ -165,7 +165,7 @@ proved.stet states the main rules by the public calls alone. The rest are claims
 These are only tested:
 
 - Just where a promoted or reverted item ends up among the added, moved and removed items beside it, and that the lists below a promoting or adopted list also read as they did.
-- That `adopt` leaves the same tree as promoting the removals and then the other overrides one by one, that its orphans come in order with no repeats, and that its refusal gives the first of several overrides that are in the way.
+- That `adopt` leaves the same tree as promoting the removals and then the other overrides one by one, and that its orphans come in order with no repeats.
 - That an item which is moved back to its place follows the parent again.
 - That a removal is remembered when a list removes an item that only a higher ancestor still has, or has such a removal promoted to it.
 - That an edit of a tree's own list passes the check of its `ListId`.

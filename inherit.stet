@@ -286,6 +286,9 @@ pub fn Tree.overrides(self, list: ListId) -> List<Override> {
   }
 
   claim result.all_distinct(override => override)
+  claim every j in 0..result.size {
+    every i in 0..j { result[i].item <= result[j].item }
+  }
 
   // A list without overrides always equals its parent.
   claim if result.is_empty() and @shape.parent_of(list) is some(parent) {
@@ -424,7 +427,7 @@ pub fn Tree.promote(edit self, override: Override) -> List<Override> fails Refus
 // Promotes all of a list's overrides, so that its parent reads as it does. The removals go first
 // and then the others, each group in the order that `overrides` gives them. The orphans that this
 // makes in other lists are returned, in the order that `orphans` gives them. If any of the
-// promotions would be refused, none is made.
+// promotions would be refused, none is made, and the refusal is that of the oldest item.
 pub fn Tree.adopt(edit self, list: ListId) -> List<Override> fails Refusal {
   claim fails
     == any override: Override { override.list == list and (old self).is_blocked(override) }
@@ -434,6 +437,12 @@ pub fn Tree.adopt(edit self, list: ListId) -> List<Override> fails Refusal {
       override.list == list
         and (old self).holds(override)
         and (old self).is_in_the_way(own, override)
+    }
+  }
+
+  claim if fails :in_the_way(own) {
+    every override: Override {
+      if override.list == list and (old self).is_blocked(override) { own.item <= override.item }
     }
   }
 

@@ -196,6 +196,19 @@ test "nothing is adopted while any of the parent's overrides is in the way" {
   expect words(tree, [company, region, branch]) == "ab ADx ADx"
 }
 
+test "the refusal is for the oldest item, though a removal would be promoted first" {
+  var (tree, company, region, branch) = three_levels("abc")
+  tree.replace(branch, 0, 'Z')
+  _ = tree.remove(branch, 1)
+  tree.replace(region, 0, 'A')
+  tree.replace(region, 1, 'R')
+  orphan = tree.remove(company, 0)[0]
+
+  text = tree.save()
+  expect tree.adopt(branch) fails :in_the_way(orphan)
+  expect tree.save() == text
+}
+
 test "the parent's orphan outlasts an adoption if the branch gives way, but not if it's kept" {
   var (tree, company, region, branch) = three_levels("abc")
   _ = tree.remove(branch, 1)
