@@ -10,9 +10,9 @@ import json { Json }
 
 import ./item_id
 import ./items {
-  can_edit, edited, goes_one_way, inserted, is_like, is_thinned, nearest_survivor, same_survivor,
-  thinned_twice, thinning_closes_up, unchanged_is_thinned, move_keeps_others, moved,
-  others_keep_their_order, removed, same_but, subject,
+  can_edit, edited, goes_one_way, inserted, is_like, is_thinned, move_keeps_others, moved,
+  nearest_survivor, others_keep_their_order, removed, same_but, same_survivor, subject,
+  thinned_twice, thinning_closes_up,
 }
 import ./layer {
   Change, Layer, no_changes_equals_parent, same_changes_but, unchanged_keeps_own_work,

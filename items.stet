@@ -164,12 +164,6 @@ pub proof fn thinned_twice(first: [ItemId], second: [ItemId], third: [ItemId]) {
   claim is_thinned(first, third)
 }
 
-pub proof fn unchanged_is_thinned(items: [ItemId]) {
-  require has_no_repeats(items)
-
-  claim is_thinned(items, items)
-}
-
 // In a list that has only been thinned, every item comes just after its nearest earlier survivor.
 // The items in `from..was_at` are known to have gone.
 pub proof fn thinning_closes_up(

@@ -230,7 +230,6 @@ internal fn Layer.follow(edit self, parent_edit: Edit) -> Effect {
       // The swap only cuts the list just before an inherited item, so additions go with their
       // anchors.
       proof attached_if_not_split(old @order, change)
-      proof edit_goes_one_way(old @order.items, change)
       :edited(change)
     }
   }

@@ -10,7 +10,7 @@ import ./inherit {
 }
 import ./shape { Shape }
 import ./sparse { one_more }
-import ./items { nearest_survivor, others_keep_their_order, same_but }
+import ./items { others_keep_their_order, same_but }
 
 pub fn no_overrides_equals_parent(tree: Tree<Int>, list: ListId) -> Bool {
   claim result
@@ -166,10 +166,12 @@ pub fn others_never_touch_my_orphan(
   value = tree.value_of(mine.list, mine.item)
   _ = make(edit tree, list, call) catch _ {}
 
-  // This step makes the proof several times quicker.
+  // These steps make the proof several times quicker.
   proof if call is :adopt and not identical(tree, old tree) {
     adoption_keeps_mine(old tree, tree, list, mine)
   }
+
+  prove tree.keeps_item(old tree, mine.list, mine.item) by { cases call }
 
   at = tree.position_of(mine.list, mine.item) else return false
   parent = tree.parent(mine.list) else return false

@@ -47,12 +47,6 @@ proof fn starts_adopting<T: Owned>(tree: Tree<T>, list: ListId) {
 
   claim tree.is_adopting(tree, list), tree.spares_all_but(tree, list)
   claim tree.has_only_thinned(tree, list), tree.keeps_all_attached(tree, list)
-
-  prove every other: ListId { is_thinned(tree.items(other), tree.items(other)) } by {
-    unchanged_is_thinned(tree.items(other))
-  }
-
-  attached_if_thinned(tree, tree, list)
 }
 
 proof fn stays_unblocked<T: Owned>(start: Tree<T>, tree: Tree<T>, override: Override) {
@@ -357,9 +351,6 @@ internal proof fn adoption_keeps_mine<T: Owned>(
 
   if before.shape.parent_of(adopted) == mine.list {
     prove after.spares_the_parent(before, Override { list: adopted, item, kind: :removal })
-    if not before.has_changed(adopted, item) {
-      prove after.leaves_alone_in(before, mine.list, item)
-    }
   }
 }
 
