@@ -46,3 +46,11 @@ The last review's five cases are still open. These three also follow NOTES.md, b
 6. **Undoing a removal doesn't undo it in the lists below.** Below a region, one branch adds x after b, and another moves b to the end. The region removes b by mistake, and reverts that at once. The first branch now reads `a x b c`, so its step comes before the one that it was written to follow. The second reads `a b c`, and its move is gone. Neither call reports anything. Should additions and moves be remembered while an ancestor still has the item, as removals are?
 7. **A kept orphan can hide a new company step.** Two branches replace b, with P and with Q. The company removes b, and both keep their orphans, so each has an addition. The first promotes P. The company reads `a P c`, but the second branch still reads `a Q c`, since Q has become a replacement of P. Any other promoted addition would have reached it, and nothing is reported. Should keeping an orphan end its tie to the original?
 8. **Adopting an orphan overrules the parent's removal.** A branch replaces b with B, its region removes b, and the company replaces b with NEW. Adopt the branch. The region and its other branches go from `a c` to `a B c`, with the step that the region had dropped, and in wording that hides the company's newer one. The region's removal is gone, and nothing is reported. An earlier ticket lets this through for `promote`, where the caller names the orphan. Should the parent's removal stop `adopt`?
+
+## The owner's decisions, 2027-01-09
+
+None of the eight cases above is open now.
+
+- **Case 1:** the calls stay as they are, and README.md says what keeping the orphan costs.
+- **Case 4:** y follows a in both, by rule 18 of NOTES.md.
+- **The other six** stay as they work today.
