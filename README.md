@@ -40,7 +40,7 @@ demo/main.stet is a longer program, which also shows where each item came from.
 | Call | What it does |
 |-|-|
 | `Tree<T>.new(values)`, `base()` | Makes a tree, and returns the id of its base list. |
-| `derive(list)`, `parent(list)`, `children(list)` | Adds a list below another, and walks the tree. |
+| `derive(list)`, `parent(list)`, `children(list)` | Adds a list below another, and walks the tree. There's no call to delete a list or give it another parent. |
 | `size(list)`, `get(list, at)`, `values(list)` | Reads a list. |
 | `insert(list, at, value)`, `push(list, value)` | Adds an item, and returns its id. |
 | `remove(list, at)`, `replace(list, at, value)`, `move(list, from, to)` | Edits a list as an ordinary one. |
