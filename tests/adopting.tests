@@ -100,6 +100,20 @@ test "additions follow the nearest earlier survivor at any depth" {
   expect words(tree, [company, region, branch, shop, kiosk]) == "abcd da da daxy daxyk"
 }
 
+test "a moved item that loses its anchor is attached to the nearest earlier survivor" {
+  var (tree, company, first, _) = three_levels("abcd")
+  second = tree.derive(company)
+  _ = tree.remove(first, 1)
+  tree.move(first, 0, 2)
+  tree.move(second, 3, 2)
+  expect word(tree, second) == "abdc"
+
+  expect tree.adopt(first).is_empty()
+  expect words(tree, [company, second]) == "cda cad" and differences(tree, second) == [(:move, 'd')]
+  tree.move(company, 2, 0)
+  expect word(tree, second) == "adc"
+}
+
 test "a single promotion goes by how the lists read just before it" {
   var (tree, _, first, second) = two_branches(is_a_newest: false)
   expect tree.promote(first_override(tree, first, :move)).is_empty()

@@ -73,6 +73,16 @@ test "an impossible tree's refusal names the list at fault" {
   expect Tree<Char>.load(sample().replace(part, edited)) fails :impossible_tree(2, _)
 }
 
+test "if several lists are at fault, the refusal names the oldest" {
+  var tree = Tree<Char>.new(['a', 'b'])
+  (first, second) = (tree.derive(tree.base()), tree.derive(tree.base()))
+  expect tree.push(first, 'x').number() == 2 and tree.push(second, 'y').number() == 3
+
+  text = tree.save().replace(`"item":3`, `"item":8`)
+  expect Tree<Char>.load(text) fails :impossible_tree(2, _)
+  expect Tree<Char>.load(text.replace(`"item":2`, `"item":9`)) fails :impossible_tree(1, _)
+}
+
 test "every list but the base needs an older one as its parent" {
   number = each(Int.min_value(), -1, 1, 2, 3, Int.max_value())
   expect fault(`"parent":0`, "\"parent\":{number}")

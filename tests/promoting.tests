@@ -1,6 +1,6 @@
 import inherit { Kind, Origin, Override }
 
-import ./lists { differences, first_override, three_levels, word }
+import ./lists { differences, first_override, three_levels, word, words }
 
 test "a promoted override reaches the parent and its other lists, and no higher" {
   var (tree, company, region, branch) = three_levels("abc")
@@ -45,6 +45,16 @@ test "promoting an orphan puts the item back in the parent" {
   _ = tree.promote(tree.remove(remover, 1)[0])
   expect word(tree, region) == "aBc" and word(tree, branch) == "aBc"
   expect differences(tree, region) == [(kind, 'B')] and differences(tree, branch).is_empty()
+}
+
+test "a promoted orphan reaches a list whose removal of the original has been forgotten" {
+  var (tree, company, first, _) = three_levels("abc")
+  second = tree.derive(company)
+  lists = [company, first, second]
+  tree.replace(first, 1, 'B')
+  _ = tree.remove(second, 1)
+  expect tree.promote(tree.remove(company, 1)[0]).is_empty()
+  expect words(tree, lists) == "aBc aBc aBc" and lists.all(list => tree.overrides(list).is_empty())
 }
 
 test "a removal can be promoted while a higher list has removed the item too" {

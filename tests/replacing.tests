@@ -1,6 +1,6 @@
 import inherit { Override }
 
-import ./lists { differences, three_levels, word }
+import ./lists { differences, first_override, three_levels, word }
 
 test "a replacement flows down, until a list has its own" {
   var (tree, company, region, branch) = three_levels("ab")
@@ -10,6 +10,16 @@ test "a replacement flows down, until a list has its own" {
   expect word(tree, region) == "12" and word(tree, branch) == "A2"
   expect differences(tree, branch) == [(:replacement, 'A')]
   expect differences(tree, company).is_empty() and differences(tree, region).is_empty()
+}
+
+test "a replacement is an override even if it has the parent's value" {
+  var (tree, company, branch, _) = three_levels("abc")
+  tree.replace(branch, 1, 'b')
+  expect differences(tree, branch) == [(:replacement, 'b')]
+  tree.replace(company, 1, 'N')
+  expect word(tree, branch) == "abc"
+  _ = tree.revert(first_override(tree, branch, :replacement))
+  expect word(tree, branch) == "aNc"
 }
 
 test "an addition that's given a new value is still an addition" {

@@ -50,6 +50,54 @@ test "when its original comes back, an orphan is a replacement again and not a s
   expect word(tree, branch) == "aBc" and differences(tree, branch) == [(:replacement, 'B')]
 }
 
+test "an orphan that was moved is a replacement and a move when its original comes back" {
+  var (tree, _, region, branch) = three_levels("abc")
+  tree.replace(branch, 1, 'B')
+  _ = tree.remove(region, 1)
+  tree.move(branch, 1, 0)
+  _ = tree.revert(first_override(tree, region, :removal))
+  expect word(tree, branch) == "Bac" and tree.orphans().is_empty()
+  expect differences(tree, branch) == [(:replacement, 'B'), (:move, 'B')]
+}
+
+test "removing an orphan keeps its original out, and reverting the orphan lets that come back" {
+  var (removed, _, region, branch) = three_levels("abc")
+  removed.replace(branch, 1, 'B')
+  orphan = removed.remove(region, 1)[0]
+  region_removal = first_override(removed, region, :removal)
+  var reverted = copy removed
+
+  _ = removed.remove(branch, 1)
+  _ = removed.revert(region_removal)
+  expect word(removed, branch) == "ac" and differences(removed, branch) == [(:removal, 'b')]
+
+  _ = reverted.revert(orphan)
+  _ = reverted.revert(region_removal)
+  expect word(reverted, branch) == "abc" and differences(reverted, branch).is_empty()
+}
+
+test "an addition doesn't go back to an anchor that returns, and a move that ended stays ended" {
+  var (tree, _, region, branch) = three_levels("abc")
+  tree.insert(branch, 2, 'x')
+  tree.move(branch, 3, 0)
+  expect word(tree, branch) == "cabx"
+  for _ in 0..2 { _ = tree.remove(region, 1) }
+  expect word(tree, branch) == "ax"
+
+  for removal in tree.overrides(region) { _ = tree.revert(removal) }
+  expect word(tree, branch) == "axbc" and differences(tree, branch) == [(:addition, 'x')]
+}
+
+test "a removal drops the list's replacement and move, so reverting it gives the parent's item" {
+  var (tree, _, branch, _) = three_levels("abc")
+  tree.replace(branch, 0, 'A')
+  tree.move(branch, 0, 2)
+  _ = tree.remove(branch, 2)
+  expect differences(tree, branch) == [(:removal, 'a')]
+  _ = tree.revert(first_override(tree, branch, :removal))
+  expect word(tree, branch) == "abc" and differences(tree, branch).is_empty()
+}
+
 test "an item that I removed stays out when my parent removes it and brings it back" {
   var (tree, _, region, branch) = three_levels("ab")
   _ = tree.remove(branch, 0)
