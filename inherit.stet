@@ -401,7 +401,7 @@ pub fn Tree.promote(edit self, override: Override) -> List<Override> fails Refus
   claim if fails :in_the_way(own) { (old self).is_in_the_way(own, override) }
   claim if succeeds {
     @has_promoted(old self, override)
-      and @spares_the_parent(old self, override)
+      and @keeps_orphan_or_replaced(old self, override)
       and reports(old @layers, @layers, result)
   }
 
@@ -449,8 +449,8 @@ pub fn Tree.adopt(edit self, list: ListId) -> List<Override> fails Refusal {
   claim @reads_as(old self, list) and @items_made == old @items_made
   claim if succeeds {
     @has_adopted(old self, list)
-      and @spares_all_but(old self, list)
-      and @keeps_all_attached(old self, list)
+      and @all_work_outlasts_adoption(old self, list)
+      and @all_follow_survivors(old self, list)
       and reports(old @layers, @layers, result)
   }
 
@@ -474,7 +474,7 @@ pub fn Tree.adopt(edit self, list: ListId) -> List<Override> fails Refusal {
   proof starts_adopting(self, list)
   for at, override in overrides {
     invariant @is_adopting(old self, list) and reports(old @layers, @layers, orphans)
-    invariant @spares_all_but(old self, list) and @keeps_all_attached(old self, list)
+    invariant @all_work_outlasts_adoption(old self, list) and @all_follow_survivors(old self, list)
     invariant @has_only_thinned(old self, list)
       or every i in at..overrides.size { overrides[i].kind != :removal }
     invariant @items_made == old @items_made and (at > 0 or identical(self, old self))
@@ -484,7 +484,7 @@ pub fn Tree.adopt(edit self, list: ListId) -> List<Override> fails Refusal {
     proof stays_unblocked(old self, self, override)
     orphans.append(@promote(override))
     proof adopts_one_more(old self, before, self, override)
-    proof spares_once_more(old self, before, self, override)
+    proof work_outlasts_one_more(old self, before, self, override)
     proof stays_attached_once_more(old self, before, self, override)
   }
 
@@ -505,7 +505,8 @@ pub fn Tree.keep(edit self, orphan: Override) fails Refusal {
       and reports(old @layers, @layers, [])
   }
 
-  claim @keeps_values_of(old self) and every list: ListId { @items(list) == (old self).items(list) }
+  claim @keeps_all_values(old self)
+    and every list: ListId { @items(list) == (old self).items(list) }
 
   if not @has_override(orphan) { fail :no_such_override }
   if orphan.kind != :orphan { fail :not_an_orphan }
@@ -567,9 +568,9 @@ fn Tree.promote_removal(edit self, override: Override, parent: ListId) -> List<O
   }
 
   // These steps make the proof several times quicker.
-  prove @changes_only(old self, parent, item) and @items(list) == (old self).items(list)
+  prove @affects_no_other_item(old self, parent, item) and @items(list) == (old self).items(list)
   prove every other: ListId {
-    if @has_list(other) and other != parent { @spares(old self, parent, other, item) }
+    if @has_list(other) and other != parent { @work_outlasts_edit(old self, parent, other, item) }
   }
 
   prove not @items(parent).has(item)
@@ -606,7 +607,7 @@ fn Tree.promote_move(edit self, override: Override, parent: ListId) {
   proved require override.kind is :move
 
   claim @has_promoted(old self, override) and reports(old @layers, @layers, [])
-  claim @keeps_to_its_kind(old self, :move) and @spares_the_parent(old self, override)
+  claim @keeps_to_its_kind(old self, :move) and @keeps_orphan_or_replaced(old self, override)
   claim identical(@layers[parent.index].changes, (old @layers)[parent.index].changes)
 
   Override { list, item, .. } = override
@@ -722,7 +723,7 @@ pub fn Tree.move(edit self, list: ListId, from: Int, to: Int) fails Refusal {
       and reports(old @layers, @layers, [])
   }
 
-  claim @keeps_values_of(old self)
+  claim @keeps_all_values(old self)
   claim if succeeds {
     identical(@layers[list.index].changes, (old @layers)[list.index].changes)
   }

@@ -96,7 +96,7 @@ internal fn Layer.insert(edit self, at: Int, item: ItemId, take value: T) -> Edi
 internal fn Layer.replace(edit self, item: ItemId, take value: T) {
   proved require @is_sound() and @has(item)
 
-  claim identical(@order, old @order) and @has_changed_only(old self, item)
+  claim identical(@order, old @order) and @keeps_other_overrides(old self, item)
   claim identical(@value(item), some(value)) and @is_orphan(item) == (old self).is_orphan(item)
 
   change: Change<T> = match @changes.get(item) {
@@ -137,7 +137,7 @@ internal fn Layer.move(edit self, from: Int, to: Int, item: ItemId) -> Edit {
 internal fn Layer.revert_replacement(edit self, item: ItemId) {
   proved require @is_sound() and @changes.get(item) is some(:replaced(_))
 
-  claim identical(@order, old @order) and @has_changed_only(old self, item)
+  claim identical(@order, old @order) and @keeps_other_overrides(old self, item)
   claim not @changes.has(item)
 
   _ = @changes.swap_remove(item)
@@ -152,7 +152,7 @@ internal fn Layer.revert_removal(edit self, item: ItemId) -> Edit? {
       and restored == item
       and @has_made(old self, insertion, item)
   } else {
-    @order.items == old @order.items and @has_changed_only(old self, item)
+    @order.items == old @order.items and @keeps_other_overrides(old self, item)
   }
 
   claim not @changes.has(item) and not @order.places(item)
@@ -179,7 +179,7 @@ internal fn Layer.revert_move(edit self, item: ItemId) -> Edit {
 internal fn Layer.keep(edit self, item: ItemId) {
   proved require @is_sound() and @is_orphan(item)
 
-  claim identical(@order, old @order) and @has_changed_only(old self, item)
+  claim identical(@order, old @order) and @keeps_other_overrides(old self, item)
   claim identical(@value(item), (old self).value(item)) and @is_added(item)
 
   if @take_value(item) is some(value) { @changes[item] = :added(value) }
@@ -189,7 +189,7 @@ internal fn Layer.keep(edit self, item: ItemId) {
 internal fn Layer.settle(edit self, item: ItemId) {
   proved require @is_sound() and @order.places(item)
 
-  claim @order.items == old @order.items and @has_changed_only(old self, item)
+  claim @order.items == old @order.items and @keeps_other_overrides(old self, item)
   claim identical(@changes, old @changes)
   claim if (old self).order.could_inherit(item) { not @order.places(item) }
 
@@ -200,7 +200,9 @@ internal fn Layer.settle(edit self, item: ItemId) {
 internal fn Layer.remember_removal(edit self, item: ItemId) {
   proved require @is_sound() and not @has(item)
 
-  claim identical(@order, old @order) and @has_changed_only(old self, item) and @has_removed(item)
+  claim identical(@order, old @order)
+    and @keeps_other_overrides(old self, item)
+    and @has_removed(item)
 
   @changes[item] = :removed
 }
@@ -325,7 +327,7 @@ pub spec fn Layer.is_sound(self) -> Bool {
 }
 
 // Whether the list has edited itself, and left its overrides of all other items alone.
-pub spec fn Layer.has_changed_only(self, before: Layer<T>, item: ItemId) -> Bool {
+pub spec fn Layer.keeps_other_overrides(self, before: Layer<T>, item: ItemId) -> Bool {
   @is_sound()
     and @order.parent == before.order.parent
     and @order.places_the_same_but(before.order, item)
@@ -336,7 +338,7 @@ pub spec fn Layer.has_changed_only(self, before: Layer<T>, item: ItemId) -> Bool
 pub spec fn Layer.has_made(self, before: Layer<T>, change: Edit, item: ItemId) -> Bool {
   can_edit(before.order.items, change)
     and @order.items == edited(before.order.items, change)
-    and @has_changed_only(before, item)
+    and @keeps_other_overrides(before, item)
 }
 
 pub spec fn same_changes_but<T: Owned>(
@@ -383,7 +385,9 @@ pub spec fn Layer.is_told_by(self, before: Layer<T>, effect: Effect) -> Bool {
 // What holds of a list whatever its ancestors do. If they only inserted or removed an item, which
 // is `touched`, the list's other items also keep their order.
 pub spec fn Layer.keeps_own_work(self, before: Layer<T>, touched: ItemId?) -> Bool {
-  (every item: ItemId { @keeps_value(before, item) and @keeps_place(before, item) })
+  (every item: ItemId {
+    @keeps_value(before, item) and @is_placed_as_before(before, item)
+  })
     and before.order.stays_attached_in(@order.items)
     and if touched is some(item) { same_but(before.order.items, @order.items, item) } else { true }
 }
@@ -395,7 +399,7 @@ pub spec fn Layer.keeps_value(self, before: Layer<T>, item: ItemId) -> Bool {
 }
 
 // A move lasts while the parent has the item, and only an orphan gets a new place of its own.
-pub spec fn Layer.keeps_place(self, before: Layer<T>, item: ItemId) -> Bool {
+pub spec fn Layer.is_placed_as_before(self, before: Layer<T>, item: ItemId) -> Bool {
   if before.order.parent.has(item) and @order.parent.has(item) {
     @order.places(item) == before.order.places(item)
   } else {

@@ -171,7 +171,7 @@ pub fn others_never_touch_my_orphan(
     adoption_keeps_mine(old tree, tree, list, mine)
   }
 
-  prove tree.keeps_item(old tree, mine.list, mine.item) by { cases call }
+  prove tree.keeps_value_or_removal(old tree, mine.list, mine.item) by { cases call }
 
   at = tree.position_of(mine.list, mine.item) else return false
   parent = tree.parent(mine.list) else return false
@@ -382,7 +382,8 @@ fn make_unless_aimed_at(
   proved require tree.holds(mine) and mine.kind != :move
 
   claim if result is some(report) {
-    tree.keeps_item(old tree, mine.list, mine.item) and tree.is_reported(old tree, report)
+    tree.keeps_value_or_removal(old tree, mine.list, mine.item)
+      and tree.is_reported(old tree, report)
   } by {
     cases call
   }
@@ -410,7 +411,7 @@ fn make_unless_aimed_at(
 fn make_unless_it_edits(edit tree: Tree<Int>, list: ListId, call: Call, mine: ListId) -> Bool {
   proved require tree.has_list(mine)
 
-  claim if result { tree.stays_attached(old tree, mine) }
+  claim if result { tree.keeps_own_work(old tree, mine) }
 
   if call is :adopt { return false }
   if list == mine or (call is :promote(_, _) and tree.parent(list) == mine) { return false }

@@ -21,7 +21,7 @@ spec fn Tree.reads_as(self, before: Tree<T>, list: ListId) -> Bool {
 }
 
 // Whether every item has the value that it had before, in every list.
-spec fn Tree.keeps_values_of(self, before: Tree<T>) -> Bool {
+spec fn Tree.keeps_all_values(self, before: Tree<T>) -> Bool {
   every list: ListId {
     every item: ItemId { identical(@value(list, item), before.value(list, item)) }
   }
@@ -119,7 +119,7 @@ spec fn Tree.has_dropped(self, before: Tree<T>, dropped: Override) -> Bool {
 spec fn Tree.keeps_to_its_kind(self, before: Tree<T>, kind: Kind) -> Bool {
   match kind {
     :replacement => every list: ListId { @items(list) == before.items(list) }
-    :move => @keeps_values_of(before)
+    :move => @keeps_all_values(before)
     :addition | :removal | :orphan => true
   }
 }
@@ -154,8 +154,8 @@ spec fn Tree.is_edit_of(
   item: ItemId,
   touched: ItemId?,
 ) -> Bool {
-  @changes_only(before, top, item) and every list: ListId {
-    if @has_list(list) and list != top { @spares(before, top, list, touched) }
+  @affects_no_other_item(before, top, item) and every list: ListId {
+    if @has_list(list) and list != top { @work_outlasts_edit(before, top, list, touched) }
   }
 }
 
@@ -165,11 +165,11 @@ spec fn Tree.has_promoted(self, before: Tree<T>, override: Override) -> Bool {
   parent = @shape.parent_of(override.list) else return false
   @reads_as(before, override.list)
     and @has_dropped(before, override)
-    and @changes_only(before, parent, override.item)
+    and @affects_no_other_item(before, parent, override.item)
     and same_but(before.items(parent), @items(parent), override.item)
     and every list: ListId {
       if @has_list(list) and list != parent and list != override.list {
-        @spares(before, parent, list, touched_by(override))
+        @work_outlasts_edit(before, parent, list, touched_by(override))
           and goes_one_way(before.items(list), @items(list), override.kind == :removal)
       }
     }
@@ -177,7 +177,7 @@ spec fn Tree.has_promoted(self, before: Tree<T>, override: Override) -> Bool {
 
 // Whether a promotion has left the parent its orphan of the item, with the same value, and has left
 // the item in the parent if that had replaced it.
-spec fn Tree.spares_the_parent(self, before: Tree<T>, promoted: Override) -> Bool {
+spec fn Tree.keeps_orphan_or_replaced(self, before: Tree<T>, promoted: Override) -> Bool {
   list = @shape.parent_of(promoted.list) else return false
   item = promoted.item
   orphan = Override { list, item, kind: :orphan }
@@ -204,24 +204,24 @@ spec fn Tree.has_adopted(self, before: Tree<T>, list: ListId) -> Bool {
     }
 }
 
-// Whether adopting a list has spared every other list's own work.
-spec fn Tree.spares_all_but(self, before: Tree<T>, adopted: ListId) -> Bool {
+// Whether every other list's own work has outlasted the adoption of one.
+spec fn Tree.all_work_outlasts_adoption(self, before: Tree<T>, adopted: ListId) -> Bool {
   every list: ListId {
-    if @has_list(list) and list != adopted { @adoption_spares(before, adopted, list) }
+    if @has_list(list) and list != adopted { @work_outlasts_adoption(before, adopted, list) }
   }
 }
 
-// The parent keeps its orphans, and the items that it has replaced. A list that isn't below the
-// parent doesn't change at all.
-spec fn Tree.adoption_spares(self, before: Tree<T>, adopted: ListId, list: ListId) -> Bool {
+// Whether one list's own work has outlasted the adoption of another. The parent only has to keep
+// its orphans and the items that it has replaced. A list that isn't below it doesn't change at all.
+spec fn Tree.work_outlasts_adoption(self, before: Tree<T>, adopted: ListId, list: ListId) -> Bool {
   if not (@has_list(list) and before.has_list(list)) { return false }
   if @shape.parent_of(adopted) == list {
     every item: ItemId {
-      @spares_the_parent(before, Override { list: adopted, item, kind: :removal })
+      @keeps_orphan_or_replaced(before, Override { list: adopted, item, kind: :removal })
     }
   } else if @shape.parent_of(adopted) is some(parent) and @shape.is_below(list, parent) {
     every item: ItemId {
-      @keeps_item(before, list, item) and @keeps_placing(before, list, item)
+      @keeps_value_or_removal(before, list, item) and @keeps_move_or_addition(before, list, item)
     }
   } else {
     identical(@layers[list.index], before.layers[list.index]) and @reads_as(before, list)
@@ -229,7 +229,12 @@ spec fn Tree.adoption_spares(self, before: Tree<T>, adopted: ListId, list: ListI
 }
 
 // Whether a list gives an item the value that it did, and keeps any removal while that's needed.
-internal spec fn Tree.keeps_item(self, before: Tree<T>, list: ListId, item: ItemId) -> Bool {
+internal spec fn Tree.keeps_value_or_removal(
+  self,
+  before: Tree<T>,
+  list: ListId,
+  item: ItemId,
+) -> Bool {
   if not (identical(@shape, before.shape) and @has_list(list)) { return false }
   (was, now) = (before.layers[list.index], @layers[list.index])
   identical(now.value(item), was.value(item))
@@ -241,7 +246,7 @@ internal spec fn Tree.keeps_item(self, before: Tree<T>, list: ListId, item: Item
 
 // Whether a list's move of an item has lasted if the parent has the item, and its addition has if
 // the parent doesn't.
-spec fn Tree.keeps_placing(self, before: Tree<T>, list: ListId, item: ItemId) -> Bool {
+spec fn Tree.keeps_move_or_addition(self, before: Tree<T>, list: ListId, item: ItemId) -> Bool {
   is_in_parent = items_above(@layers, @shape.parent_of(list)).has(item)
   override = Override { list, item, kind: if is_in_parent { :move } else { :addition } }
   @holds(override) or not before.holds(override)
@@ -249,7 +254,7 @@ spec fn Tree.keeps_placing(self, before: Tree<T>, list: ListId, item: ItemId) ->
 
 // Whether adopting a list has kept the attached items of all the other lists in their places, apart
 // from the parent's.
-spec fn Tree.keeps_all_attached(self, before: Tree<T>, adopted: ListId) -> Bool {
+spec fn Tree.all_follow_survivors(self, before: Tree<T>, adopted: ListId) -> Bool {
   every list: ListId {
     if @is_bystander(list, adopted) { @follows_survivors(before, list) }
   }
@@ -296,10 +301,10 @@ spec fn Tree.leaves_alone_in(self, before: Tree<T>, list: ListId, item: ItemId) 
 }
 
 // Whether no list has a new value for any other item, and `top` has kept its overrides of them.
-spec fn Tree.changes_only(self, before: Tree<T>, top: ListId, item: ItemId) -> Bool {
+spec fn Tree.affects_no_other_item(self, before: Tree<T>, top: ListId, item: ItemId) -> Bool {
   identical(@shape, before.shape)
     and @has_list(top)
-    and @layers[top.index].has_changed_only(before.layers[top.index], item)
+    and @layers[top.index].keeps_other_overrides(before.layers[top.index], item)
     and every list: ListId {
       every other: ItemId {
         other == item or identical(@value(list, other), before.value(list, other))
@@ -307,9 +312,15 @@ spec fn Tree.changes_only(self, before: Tree<T>, top: ListId, item: ItemId) -> B
     }
 }
 
-// Whether an edit of `top` has spared another list's own work. A removal is only forgotten once no
-// ancestor has its item, and a list that isn't below `top` doesn't change at all.
-spec fn Tree.spares(self, before: Tree<T>, top: ListId, list: ListId, touched: ItemId?) -> Bool {
+// Whether another list's own work has outlasted one edit of `top`. A removal is only forgotten once
+// no ancestor has its item, and a list that isn't below `top` doesn't change at all.
+spec fn Tree.work_outlasts_edit(
+  self,
+  before: Tree<T>,
+  top: ListId,
+  list: ListId,
+  touched: ItemId?,
+) -> Bool {
   if not (@has_list(list) and before.has_list(list)) { return false }
   (was, now) = (before.layers[list.index], @layers[list.index])
   now.keeps_own_work(was, touched)

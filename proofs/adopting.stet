@@ -35,7 +35,7 @@ spec fn Tree.is_promotion_of(self, before: Tree<T>, promoted: Override) -> Bool 
   parent = @shape.parent_of(promoted.list) else return false
   before.holds(promoted)
     and @has_promoted(before, promoted)
-    and @spares_the_parent(before, promoted)
+    and @keeps_orphan_or_replaced(before, promoted)
     and @keeps_to_its_kind(before, promoted.kind)
     and (promoted.kind == :removal or reports(before.layers, @layers, []))
     and (promoted.kind != :move
@@ -45,8 +45,8 @@ spec fn Tree.is_promotion_of(self, before: Tree<T>, promoted: Override) -> Bool 
 proof fn starts_adopting<T: Owned>(tree: Tree<T>, list: ListId) {
   require tree.has_list(list)
 
-  claim tree.is_adopting(tree, list), tree.spares_all_but(tree, list)
-  claim tree.has_only_thinned(tree, list), tree.keeps_all_attached(tree, list)
+  claim tree.is_adopting(tree, list), tree.all_work_outlasts_adoption(tree, list)
+  claim tree.has_only_thinned(tree, list), tree.all_follow_survivors(tree, list)
 }
 
 proof fn stays_unblocked<T: Owned>(start: Tree<T>, tree: Tree<T>, override: Override) {
@@ -66,7 +66,7 @@ proof fn keeps_other_changes<T: Owned>(
   item: ItemId,
 ) {
   require after.has_promoted(before, promoted)
-  require item != promoted.item or (promoted.kind == :move and after.keeps_values_of(before))
+  require item != promoted.item or (promoted.kind == :move and after.keeps_all_values(before))
 
   list = promoted.list
 
@@ -169,7 +169,7 @@ proof fn adopts_one_more<T: Owned>(
   }
 }
 
-proof fn spares_once_more<T: Owned>(
+proof fn work_outlasts_one_more<T: Owned>(
   start: Tree<T>,
   before: Tree<T>,
   after: Tree<T>,
@@ -178,32 +178,35 @@ proof fn spares_once_more<T: Owned>(
   adopted = promoted.list
 
   require before.is_adopting(start, adopted), after.is_promotion_of(before, promoted)
-  require before.spares_all_but(start, adopted)
+  require before.all_work_outlasts_adoption(start, adopted)
 
-  claim after.spares_all_but(start, adopted)
+  claim after.all_work_outlasts_adoption(start, adopted)
 
   prove every list: ListId {
-    if after.has_list(list) and list != adopted { after.adoption_spares(start, adopted, list) }
+    if after.has_list(list) and list != adopted {
+      after.work_outlasts_adoption(start, adopted, list)
+    }
   } by {
-    prove before.adoption_spares(start, adopted, list)
+    prove before.work_outlasts_adoption(start, adopted, list)
     if after.shape.parent_of(adopted) == list {
       prove every item: ItemId {
-        after.spares_the_parent(start, Override { list: adopted, item, kind: :removal })
+        after.keeps_orphan_or_replaced(start, Override { list: adopted, item, kind: :removal })
       } by {
         is_touched_once(start, before, after, promoted, item)
       }
     } else if after.shape.parent_of(adopted) is some(parent)
         and after.shape.is_below(list, parent) {
       prove every item: ItemId {
-        after.keeps_item(start, list, item) and after.keeps_placing(start, list, item)
+        after.keeps_value_or_removal(start, list, item)
+          and after.keeps_move_or_addition(start, list, item)
       } by {
-        keeps_item_once_more(start, before, after, promoted, list, item)
+        override_outlasts_one_more(start, before, after, promoted, list, item)
       }
     }
   }
 }
 
-proof fn keeps_item_once_more<T: Owned>(
+proof fn override_outlasts_one_more<T: Owned>(
   start: Tree<T>,
   before: Tree<T>,
   after: Tree<T>,
@@ -213,12 +216,15 @@ proof fn keeps_item_once_more<T: Owned>(
 ) {
   require before.is_adopting(start, promoted.list), after.is_promotion_of(before, promoted)
   require list != promoted.list, after.shape.parent_of(promoted.list) != list
-  require before.keeps_item(start, list, item), before.keeps_placing(start, list, item)
+  require before.keeps_value_or_removal(start, list, item),
+    before.keeps_move_or_addition(start, list, item)
 
-  claim after.keeps_item(start, list, item), after.keeps_placing(start, list, item)
+  claim after.keeps_value_or_removal(start, list, item),
+    after.keeps_move_or_addition(start, list, item)
 
   is_touched_once(start, before, after, promoted, item)
-  prove after.keeps_item(before, list, item), after.keeps_placing(before, list, item)
+  prove after.keeps_value_or_removal(before, list, item),
+    after.keeps_move_or_addition(before, list, item)
   if after.shape.parent_of(list) is some(parent) {
     prove before.leaves_alone_in(start, parent, item) or after.leaves_alone_in(before, parent, item)
   }
@@ -235,10 +241,10 @@ proof fn stays_attached_once_more<T: Owned>(
   adopted = promoted.list
 
   require before.is_adopting(start, adopted), after.is_promotion_of(before, promoted)
-  require before.keeps_all_attached(start, adopted)
+  require before.all_follow_survivors(start, adopted)
   require promoted.kind != :removal or before.has_only_thinned(start, adopted)
 
-  claim after.keeps_all_attached(start, adopted)
+  claim after.all_follow_survivors(start, adopted)
   claim promoted.kind != :removal or after.has_only_thinned(start, adopted)
 
   if promoted.kind == :removal {
@@ -292,7 +298,7 @@ proof fn attached_if_none_leave<T: Owned>(
 ) {
   (first, was, now) = (start.items(list), before.items(list), after.items(list))
 
-  require before.follows_survivors(start, list), after.stays_attached(before, list)
+  require before.follows_survivors(start, list), after.keeps_own_work(before, list)
   require every item in first { was.has(item) == now.has(item) }
   require every item in was { now.has(item) }
   require every item: ItemId {
@@ -338,7 +344,7 @@ internal proof fn adoption_keeps_mine<T: Owned>(
   adopted: ListId,
   mine: Override,
 ) {
-  require after.has_adopted(before, adopted), after.spares_all_but(before, adopted)
+  require after.has_adopted(before, adopted), after.all_work_outlasts_adoption(before, adopted)
   require before.holds(mine), mine.list != adopted
 
   item = mine.item
@@ -346,11 +352,11 @@ internal proof fn adoption_keeps_mine<T: Owned>(
   claim if mine.kind == :orphan
       or before.shape.parent_of(adopted) != mine.list
       or every kind: Kind { not before.holds(Override { list: adopted, item, kind }) } {
-    after.keeps_item(before, mine.list, item)
+    after.keeps_value_or_removal(before, mine.list, item)
   }
 
   if before.shape.parent_of(adopted) == mine.list {
-    prove after.spares_the_parent(before, Override { list: adopted, item, kind: :removal })
+    prove after.keeps_orphan_or_replaced(before, Override { list: adopted, item, kind: :removal })
   }
 }
 
@@ -364,8 +370,8 @@ internal proof fn adoption_keeps_mine_attached<T: Owned>(
   (list, item, kind) = (mine.list, mine.item, mine.kind)
   (was, now) = (before.items(list), after.items(list))
 
-  require after.has_adopted(before, adopted), after.spares_all_but(before, adopted)
-  require after.keeps_all_attached(before, adopted), after.is_bystander(list, adopted)
+  require after.has_adopted(before, adopted), after.all_work_outlasts_adoption(before, adopted)
+  require after.all_follow_survivors(before, adopted), after.is_bystander(list, adopted)
   require before.holds(mine), kind != :removal, was.get(was_at) == item
 
   claim kind == :move or now.has(item)
@@ -377,8 +383,9 @@ internal proof fn adoption_keeps_mine_attached<T: Owned>(
     }
   }
 
-  prove after.adoption_spares(before, adopted, list)
-  prove after.keeps_item(before, list, item), after.keeps_placing(before, list, item)
+  prove after.work_outlasts_adoption(before, adopted, list)
+  prove after.keeps_value_or_removal(before, list, item),
+    after.keeps_move_or_addition(before, list, item)
   inherited_items(after.layers[list.index].order, item)
   prove after.follows_survivors(before, list)
 }

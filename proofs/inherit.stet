@@ -210,7 +210,7 @@ proof fn nothing_to_pass_down<T: Owned>(
   item: ItemId,
 ) {
   require identical(after.shape, before.shape), after.has_list(top)
-  require after.layers[top.index].has_changed_only(before.layers[top.index], item)
+  require after.layers[top.index].keeps_other_overrides(before.layers[top.index], item)
   require every list: ListId {
     if after.has_list(list) and list != top {
       identical(after.layers[list.index], before.layers[list.index])
@@ -232,7 +232,7 @@ proof fn loses_just_a_removal<T: Owned>(before: Tree<T>, after: Tree<T>, removal
   require every item: ItemId {
     item == removal.item
       or (now.keeps_value(was, item)
-        and now.keeps_place(was, item)
+        and now.is_placed_as_before(was, item)
         and now.has_removed(item) == was.has_removed(item)
         and now.order.parent.has(item) == was.order.parent.has(item))
   }
@@ -252,7 +252,7 @@ proof fn loses_just_a_move<T: Owned>(before: Tree<T>, after: Tree<T>, move: Over
   require now.order.items == was.order.items, not now.order.places(move.item)
   require every item: ItemId {
     now.keeps_value(was, item)
-      and (item == move.item or now.keeps_place(was, item))
+      and (item == move.item or now.is_placed_as_before(was, item))
       and now.has_removed(item) == was.has_removed(item)
       and now.order.parent.has(item) == was.order.parent.has(item)
   }
@@ -522,12 +522,14 @@ internal proof fn keeps_other_items<T: Owned>(
 
   require after.has_promoted(before, promoted), item != promoted.item
 
-  claim after.keeps_item(before, list, item)
+  claim after.keeps_value_or_removal(before, list, item)
 
   keeps_other_changes(before, after, promoted, item)
 }
 
-internal spec fn Tree.stays_attached(self, before: Tree<T>, list: ListId) -> Bool {
+// Whether a list has kept the values that it gave, its moves, and the anchors of its attached
+// items.
+internal spec fn Tree.keeps_own_work(self, before: Tree<T>, list: ListId) -> Bool {
   @has_list(list)
     and before.has_list(list)
     and @layers[list.index].keeps_own_work(before.layers[list.index], none)
@@ -541,7 +543,7 @@ internal proof fn same_anchor<T: Owned>(
 ) {
   (list, item) = (addition.list, addition.item)
 
-  require before.holds(addition), addition.kind == :addition, after.stays_attached(before, list)
+  require before.holds(addition), addition.kind == :addition, after.keeps_own_work(before, list)
   require before.items(list).get(was_at) == item
 
   anchor = before.items(list).get(was_at - 1)
