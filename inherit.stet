@@ -400,15 +400,7 @@ pub fn Tree.promote(edit self, override: Override) -> List<Override> fails Refus
 
   claim if fails :in_the_way(own) { (old self).is_in_the_way(own, override) }
   claim if succeeds {
-    @has_promoted(old self, override)
-      and @keeps_orphan_or_replaced(old self, override)
-      and reports(old @layers, @layers, result)
-  }
-
-  claim @keeps_to_its_kind(old self, override.kind) and @items_made == old @items_made
-  claim override.kind == :removal or reports(old @layers, @layers, [])
-  claim if override.kind == :move and @shape.parent_of(override.list) is some(parent) {
-    identical(@layers[parent.index].changes, (old @layers)[parent.index].changes)
+    @is_promotion_of(old self, override) and reports(old @layers, @layers, result)
   }
 
   if not @has_override(override) { fail :no_such_override }
@@ -530,7 +522,7 @@ fn Tree.promote_addition(edit self, override: Override, parent: ListId) {
   proved require @holds(override) and @shape.parent_of(override.list) == parent
   proved require override.kind is :addition | :orphan
 
-  claim @has_promoted(old self, override) and reports(old @layers, @layers, [])
+  claim @has_made_in_parent(old self, override) and reports(old @layers, @layers, [])
 
   Override { list, item, .. } = override
   proof inherited_items(@layer(list).order, item)
@@ -551,7 +543,7 @@ fn Tree.promote_removal(edit self, override: Override, parent: ListId) -> List<O
   proved require @holds(override) and @shape.parent_of(override.list) == parent
   proved require override.kind is :removal
 
-  claim @has_promoted(old self, override) and reports(old @layers, @layers, result)
+  claim @has_made_in_parent(old self, override) and reports(old @layers, @layers, result)
 
   Override { list, item, .. } = override
   var orphans = List<Override>()
@@ -588,7 +580,7 @@ fn Tree.promote_replacement(edit self, override: Override, parent: ListId) {
   proved require @holds(override) and @shape.parent_of(override.list) == parent
   proved require override.kind is :replacement
 
-  claim @has_promoted(old self, override) and reports(old @layers, @layers, [])
+  claim @has_made_in_parent(old self, override) and reports(old @layers, @layers, [])
   claim @keeps_to_its_kind(old self, :replacement)
 
   Override { list, item, .. } = override
@@ -606,8 +598,9 @@ fn Tree.promote_move(edit self, override: Override, parent: ListId) {
   proved require @holds(override) and @shape.parent_of(override.list) == parent
   proved require override.kind is :move
 
-  claim @has_promoted(old self, override) and reports(old @layers, @layers, [])
-  claim @keeps_to_its_kind(old self, :move) and @keeps_orphan_or_replaced(old self, override)
+  claim @has_made_in_parent(old self, override) and reports(old @layers, @layers, [])
+  claim @keeps_to_its_kind(old self, :move)
+    and @keeps_orphan_or_replaced(old self, parent, override.item)
   claim identical(@layers[parent.index].changes, (old @layers)[parent.index].changes)
 
   Override { list, item, .. } = override

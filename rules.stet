@@ -159,9 +159,22 @@ spec fn Tree.is_edit_of(
   }
 }
 
+// All that a promotion guarantees of the tree that it leaves.
+spec fn Tree.is_promotion_of(self, before: Tree<T>, promoted: Override) -> Bool {
+  parent = @shape.parent_of(promoted.list) else return false
+  before.holds(promoted)
+    and @has_made_in_parent(before, promoted)
+    and @keeps_orphan_or_replaced(before, parent, promoted.item)
+    and @keeps_to_its_kind(before, promoted.kind)
+    and @items_made == before.items_made
+    and (promoted.kind == :removal or reports(before.layers, @layers, []))
+    and (promoted.kind != :move
+      or identical(@layers[parent.index].changes, before.layers[parent.index].changes))
+}
+
 // Whether this is `before` with an override made in the parent instead. For every other list, it's
 // an edit of that parent.
-spec fn Tree.has_promoted(self, before: Tree<T>, override: Override) -> Bool {
+spec fn Tree.has_made_in_parent(self, before: Tree<T>, override: Override) -> Bool {
   parent = @shape.parent_of(override.list) else return false
   @reads_as(before, override.list)
     and @has_dropped(before, override)
@@ -175,11 +188,9 @@ spec fn Tree.has_promoted(self, before: Tree<T>, override: Override) -> Bool {
     }
 }
 
-// Whether a promotion has left the parent its orphan of the item, with the same value, and has left
-// the item in the parent if that had replaced it.
-spec fn Tree.keeps_orphan_or_replaced(self, before: Tree<T>, promoted: Override) -> Bool {
-  list = @shape.parent_of(promoted.list) else return false
-  item = promoted.item
+// Whether a list still has its orphan of an item, with the same value, or still has the item if it
+// had replaced it. Even a child's promotion leaves it this much.
+spec fn Tree.keeps_orphan_or_replaced(self, before: Tree<T>, list: ListId, item: ItemId) -> Bool {
   orphan = Override { list, item, kind: :orphan }
   if before.holds(orphan) {
     @holds(orphan) and identical(@value(list, item), before.value(list, item))
@@ -216,9 +227,7 @@ spec fn Tree.all_work_outlasts_adoption(self, before: Tree<T>, adopted: ListId) 
 spec fn Tree.work_outlasts_adoption(self, before: Tree<T>, adopted: ListId, list: ListId) -> Bool {
   if not (@has_list(list) and before.has_list(list)) { return false }
   if @shape.parent_of(adopted) == list {
-    every item: ItemId {
-      @keeps_orphan_or_replaced(before, Override { list: adopted, item, kind: :removal })
-    }
+    every item: ItemId { @keeps_orphan_or_replaced(before, list, item) }
   } else if @shape.parent_of(adopted) is some(parent) and @shape.is_below(list, parent) {
     every item: ItemId {
       @keeps_value_or_removal(before, list, item) and @keeps_move_or_addition(before, list, item)

@@ -30,18 +30,6 @@ spec fn Tree.has_only_thinned(self, start: Tree<T>, adopted: ListId) -> Bool {
   }
 }
 
-// What `promote` claims of a call that succeeds.
-spec fn Tree.is_promotion_of(self, before: Tree<T>, promoted: Override) -> Bool {
-  parent = @shape.parent_of(promoted.list) else return false
-  before.holds(promoted)
-    and @has_promoted(before, promoted)
-    and @keeps_orphan_or_replaced(before, promoted)
-    and @keeps_to_its_kind(before, promoted.kind)
-    and (promoted.kind == :removal or reports(before.layers, @layers, []))
-    and (promoted.kind != :move
-      or identical(@layers[parent.index].changes, before.layers[parent.index].changes))
-}
-
 proof fn starts_adopting<T: Owned>(tree: Tree<T>, list: ListId) {
   require tree.has_list(list)
 
@@ -65,7 +53,7 @@ proof fn keeps_other_changes<T: Owned>(
   promoted: Override,
   item: ItemId,
 ) {
-  require after.has_promoted(before, promoted)
+  require after.has_made_in_parent(before, promoted)
   require item != promoted.item or (promoted.kind == :move and after.keeps_all_values(before))
 
   list = promoted.list
@@ -189,9 +177,7 @@ proof fn work_outlasts_one_more<T: Owned>(
   } by {
     prove before.work_outlasts_adoption(start, adopted, list)
     if after.shape.parent_of(adopted) == list {
-      prove every item: ItemId {
-        after.keeps_orphan_or_replaced(start, Override { list: adopted, item, kind: :removal })
-      } by {
+      prove every item: ItemId { after.keeps_orphan_or_replaced(start, list, item) } by {
         is_touched_once(start, before, after, promoted, item)
       }
     } else if after.shape.parent_of(adopted) is some(parent)
@@ -356,7 +342,7 @@ internal proof fn adoption_keeps_mine<T: Owned>(
   }
 
   if before.shape.parent_of(adopted) == mine.list {
-    prove after.keeps_orphan_or_replaced(before, Override { list: adopted, item, kind: :removal })
+    prove after.keeps_orphan_or_replaced(before, mine.list, item)
   }
 }
 

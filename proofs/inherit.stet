@@ -520,7 +520,7 @@ internal proof fn keeps_other_items<T: Owned>(
 ) {
   list = promoted.list
 
-  require after.has_promoted(before, promoted), item != promoted.item
+  require after.has_made_in_parent(before, promoted), item != promoted.item
 
   claim after.keeps_value_or_removal(before, list, item)
 
