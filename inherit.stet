@@ -421,21 +421,10 @@ pub fn Tree.promote(edit self, override: Override) -> List<Override> fails Refus
 // makes in other lists are returned, in the order that `orphans` gives them. If any of the
 // promotions would be refused, none is made, and the refusal is that of the oldest item.
 pub fn Tree.adopt(edit self, list: ListId) -> List<Override> fails Refusal {
-  claim fails
-    == any override: Override { override.list == list and (old self).is_blocked(override) }
-  claim if fails { fails :in_the_way(_) }
-  claim if fails :in_the_way(own) {
-    any override: Override {
-      override.list == list
-        and (old self).holds(override)
-        and (old self).is_in_the_way(own, override)
-    }
-  }
-
-  claim if fails :in_the_way(own) {
-    every override: Override {
-      if override.list == list and (old self).is_blocked(override) { own.item <= override.item }
-    }
+  claim if any override: Override { override.list == list and (old self).is_blocked(override) } {
+    fails :in_the_way(own) and (old self).is_oldest_in_the_way(own, list)
+  } else {
+    succeeds
   }
 
   claim @reads_as(old self, list) and @items_made == old @items_made

@@ -58,6 +58,16 @@ spec fn Tree.is_blocked(self, promoted: Override) -> Bool {
   @holds(promoted) and any own: Override { @is_in_the_way(own, promoted) }
 }
 
+// Whether the parent's override is in the way of one of a list's, and no older item is blocked.
+spec fn Tree.is_oldest_in_the_way(self, own: Override, list: ListId) -> Bool {
+  (any override: Override {
+    override.list == list and @holds(override) and @is_in_the_way(own, override)
+  })
+    and every override: Override {
+      if override.list == list and @is_blocked(override) { own.item <= override.item }
+    }
+}
+
 // Whether an origin names the nearest lists that added, replaced and moved an item.
 spec fn Tree.is_origin(self, list: ListId, item: ItemId, origin: Origin) -> Bool {
   top = origin.added_in
