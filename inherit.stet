@@ -4,7 +4,7 @@
 
 pub module
 
-part flow, rules, saving, proofs/adopting, proofs/inherit
+part adopting, flow, rules, saving, proofs/adopting, proofs/inherit
 
 import json { Json }
 
@@ -414,66 +414,6 @@ pub fn Tree.promote(edit self, override: Override) -> List<Override> fails Refus
   }
 
   []
-}
-
-// Promotes all of a list's overrides, so that its parent reads as it does. The removals go first
-// and then the others, each group in the order that `overrides` gives them. The orphans that this
-// makes in other lists are returned, in the order that `orphans` gives them. If any of the
-// promotions would be refused, none is made, and the refusal is that of the oldest item.
-pub fn Tree.adopt(edit self, list: ListId) -> List<Override> fails Refusal {
-  claim if any override: Override { override.list == list and (old self).is_blocked(override) } {
-    fails :in_the_way(own) and (old self).is_oldest_in_the_way(own, list)
-  } else {
-    succeeds
-  }
-
-  claim @reads_as(old self, list) and @items_made == old @items_made
-  claim if succeeds {
-    @has_adopted(old self, list)
-      and @all_work_outlasts_adoption(old self, list)
-      and @all_follow_survivors(old self, list)
-      and reports(old @layers, @layers, result)
-  }
-
-  claim if every override: Override { override.list != list or not (old self).holds(override) } {
-    identical(self, old self)
-  }
-
-  var overrides = @overrides(list)
-
-  // No promotion puts anything in the way of a later one, so they can all be checked first.
-  for at, override in overrides {
-    invariant every i in 0..at { not @is_blocked(overrides[i]) }
-
-    if @in_the_way_of(override) is some(own) { fail :in_the_way(own) }
-  }
-
-  // An item that loses its anchor has to find the nearest earlier survivor before anything moves.
-  overrides.sort_by(override => override.kind != :removal)
-
-  var orphans = List<Override>()
-  proof starts_adopting(self, list)
-  for at, override in overrides {
-    invariant @is_adopting(old self, list) and reports(old @layers, @layers, orphans)
-    invariant @all_work_outlasts_adoption(old self, list) and @all_follow_survivors(old self, list)
-    invariant @has_only_thinned(old self, list)
-      or every i in at..overrides.size { overrides[i].kind != :removal }
-    invariant @items_made == old @items_made and (at > 0 or identical(self, old self))
-    invariant every i in 0..overrides.size { @holds(overrides[i]) == (i >= at) }
-
-    spec before = self
-    proof stays_unblocked(old self, self, override)
-    orphans.append(@promote(override))
-    proof adopts_one_more(old self, before, self, override)
-    proof work_outlasts_one_more(old self, before, self, override)
-    proof stays_attached_once_more(old self, before, self, override)
-  }
-
-  proof ends_adopting(old self, self, list)
-
-  // The sort is stable, so each list's orphans stay in the order of their items.
-  orphans.sort_by(orphan => orphan.list.index)
-  orphans
 }
 
 // Accepts an orphan as an addition of its list, so that it's no longer reported. It's then no
