@@ -41,18 +41,6 @@ internal spec fn Tree.holds(self, override: Override) -> Bool {
   }
 }
 
-// Whether the parent has an override that stops a list from promoting its own.
-spec fn Tree.is_in_the_way(self, own: Override, promoted: Override) -> Bool {
-  @holds(own)
-    and @shape.parent_of(promoted.list) == own.list
-    and own.item == promoted.item
-    and match own.kind {
-      :orphan => promoted.kind is :removal | :replacement
-      :replacement => promoted.kind == :removal
-      :addition | :removal | :move => false
-    }
-}
-
 // Whether an origin names the nearest lists that added, replaced and moved an item.
 spec fn Tree.is_origin(self, list: ListId, item: ItemId, origin: Origin) -> Bool {
   top = origin.added_in
@@ -151,46 +139,6 @@ spec fn Tree.is_edit_of(
 ) -> Bool {
   @affects_no_other_item(before, top, item) and every list: ListId {
     if @has_list(list) and list != top { @work_outlasts_edit(before, top, list, touched) }
-  }
-}
-
-// All that a promotion guarantees of the tree that it leaves.
-spec fn Tree.is_promotion_of(self, before: Tree<T>, promoted: Override) -> Bool {
-  parent = @shape.parent_of(promoted.list) else return false
-  before.holds(promoted)
-    and @has_made_in_parent(before, promoted)
-    and @keeps_orphan_or_replaced(before, parent, promoted.item)
-    and @keeps_to_its_kind(before, promoted.kind)
-    and @items_made == before.items_made
-    and (promoted.kind == :removal or reports(before.layers, @layers, []))
-    and (promoted.kind != :move
-      or identical(@layers[parent.index].changes, before.layers[parent.index].changes))
-}
-
-// Whether this is `before` with an override made in the parent instead. For every other list, it's
-// an edit of that parent.
-spec fn Tree.has_made_in_parent(self, before: Tree<T>, override: Override) -> Bool {
-  parent = @shape.parent_of(override.list) else return false
-  @reads_as(before, override.list)
-    and @has_dropped(before, override)
-    and @affects_no_other_item(before, parent, override.item)
-    and same_but(before.items(parent), @items(parent), override.item)
-    and every list: ListId {
-      if @has_list(list) and list != parent and list != override.list {
-        @work_outlasts_edit(before, parent, list, touched_by(override))
-          and goes_one_way(before.items(list), @items(list), override.kind == :removal)
-      }
-    }
-}
-
-// Whether a list still has its orphan of an item, with the same value, or still has the item if it
-// had replaced it. Even a child's promotion leaves it this much.
-spec fn Tree.keeps_orphan_or_replaced(self, before: Tree<T>, list: ListId, item: ItemId) -> Bool {
-  orphan = Override { list, item, kind: :orphan }
-  if before.holds(orphan) {
-    @holds(orphan) and identical(@value(list, item), before.value(list, item))
-  } else {
-    @items(list).has(item) or not before.holds(Override { list, item, kind: :replacement })
   }
 }
 

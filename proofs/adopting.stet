@@ -47,33 +47,6 @@ proof fn stays_unblocked<T: Owned>(start: Tree<T>, tree: Tree<T>, override: Over
   prove override.kind == :move or tree.leaves_alone(start, override.item)
 }
 
-proof fn keeps_other_changes<T: Owned>(
-  before: Tree<T>,
-  after: Tree<T>,
-  promoted: Override,
-  item: ItemId,
-) {
-  require after.has_made_in_parent(before, promoted)
-  require item != promoted.item or (promoted.kind == :move and after.keeps_all_values(before))
-
-  list = promoted.list
-
-  claim identical(
-    after.layers[list.index].changes.get(item),
-    before.layers[list.index].changes.get(item),
-  )
-
-  prove identical(after.value(list, item), before.value(list, item))
-  (addition, removal) =
-    (Override { list, item, kind: :addition }, Override { list, item, kind: :removal })
-  (replacement, orphan) =
-    (Override { list, item, kind: :replacement }, Override { list, item, kind: :orphan })
-  prove after.holds(addition) == before.holds(addition),
-    after.holds(removal) == before.holds(removal)
-  prove after.holds(replacement) == before.holds(replacement),
-    after.holds(orphan) == before.holds(orphan)
-}
-
 proof fn promotion_leaves_alone<T: Owned>(
   before: Tree<T>,
   after: Tree<T>,

@@ -222,44 +222,6 @@ proof fn nothing_to_pass_down<T: Owned>(
   values_stay(after.shape, before.layers, after.layers, top, item)
 }
 
-proof fn loses_just_a_removal<T: Owned>(before: Tree<T>, after: Tree<T>, removal: Override) {
-  require identical(after.shape, before.shape), before.holds(removal), removal.kind == :removal
-
-  was = before.layers[removal.list.index]
-  now = after.layers[removal.list.index]
-
-  require now.order.items == was.order.items, not now.has_removed(removal.item)
-  require every item: ItemId {
-    item == removal.item
-      or (now.keeps_value(was, item)
-        and now.is_placed_as_before(was, item)
-        and now.has_removed(item) == was.has_removed(item)
-        and now.order.parent.has(item) == was.order.parent.has(item))
-  }
-
-  claim after.has_dropped(before, removal)
-
-  inherited_items(was.order, removal.item)
-  inherited_items(now.order, removal.item)
-}
-
-proof fn loses_just_a_move<T: Owned>(before: Tree<T>, after: Tree<T>, move: Override) {
-  require identical(after.shape, before.shape), before.holds(move), move.kind == :move
-
-  was = before.layers[move.list.index]
-  now = after.layers[move.list.index]
-
-  require now.order.items == was.order.items, not now.order.places(move.item)
-  require every item: ItemId {
-    now.keeps_value(was, item)
-      and (item == move.item or now.is_placed_as_before(was, item))
-      and now.has_removed(item) == was.has_removed(item)
-      and now.order.parent.has(item) == was.order.parent.has(item)
-  }
-
-  claim after.has_dropped(before, move)
-}
-
 // Whether each item that a list gave a value to is still in that list, or in an ancestor.
 spec fn loses_no_item<T: Owned>(shape: Shape, before: [Layer<T>], after: [Layer<T>]) -> Bool {
   before.size == after.size and every list: ListId {
@@ -510,21 +472,6 @@ internal proof fn is_inherited_from<T: Owned>(
 
 internal spec fn Tree.is_reported(self, before: Tree<T>, report: [Override]) -> Bool {
   reports(before.layers, @layers, report)
-}
-
-internal proof fn keeps_other_items<T: Owned>(
-  before: Tree<T>,
-  after: Tree<T>,
-  promoted: Override,
-  item: ItemId,
-) {
-  list = promoted.list
-
-  require after.has_made_in_parent(before, promoted), item != promoted.item
-
-  claim after.keeps_value_or_removal(before, list, item)
-
-  keeps_other_changes(before, after, promoted, item)
 }
 
 // Whether a list has kept the values that it gave, its moves, and the anchors of its attached
