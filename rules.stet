@@ -27,20 +27,6 @@ spec fn Tree.keeps_all_values(self, before: Tree<T>) -> Bool {
   }
 }
 
-// Whether an override exists. The base has none.
-internal spec fn Tree.holds(self, override: Override) -> Bool {
-  Override { list, item, kind } = override
-  if @shape.parent_of(list) is none { return false }
-  layer = @layers[list.index]
-  match kind {
-    :addition => layer.is_added(item)
-    :removal => layer.has_removed(item)
-    :replacement => layer.changes.get(item) is some(:replaced(_))
-    :move => layer.moves(item)
-    :orphan => layer.is_orphan(item)
-  }
-}
-
 // Whether an origin names the nearest lists that added, replaced and moved an item.
 spec fn Tree.is_origin(self, list: ListId, item: ItemId, origin: Origin) -> Bool {
   top = origin.added_in
@@ -86,29 +72,6 @@ spec fn Tree.is_nearest(self, wanted: Override, top: ListId, found: ListId?) -> 
 // Whether a list is `bottom`, or one of its ancestors that comes after `top`.
 spec fn Tree.is_on_the_way(self, bottom: ListId, top: ListId, list: ListId) -> Bool {
   (list == bottom or @shape.is_below(bottom, list)) and list.index > top.index
-}
-
-// Whether a list has lost an override, and has all of its others and no more.
-spec fn Tree.has_dropped(self, before: Tree<T>, dropped: Override) -> Bool {
-  every override: Override {
-    if override.list == dropped.list {
-      @holds(override) == (before.holds(override) and override != dropped)
-    }
-  }
-}
-
-// Whether reverting or promoting an override has left alone what that kind isn't about, in every
-// list. An item can have both a replacement and a move, and neither may disturb the other.
-spec fn Tree.keeps_to_its_kind(self, before: Tree<T>, kind: Kind) -> Bool {
-  match kind {
-    :replacement => every list: ListId { @items(list) == before.items(list) }
-    :move => @keeps_all_values(before)
-    :addition | :removal | :orphan => true
-  }
-}
-
-spec fn touched_by(override: Override) -> ItemId? {
-  if override.kind == :move { none } else { override.item }
 }
 
 // Whether this is `before` with a new item at a position of a list.

@@ -184,25 +184,6 @@ proof fn same_above<T: Owned>(before: Tree<T>, after: Tree<T>, list: ListId) {
   if before.shape.parent_of(list) is some(parent) { same_above(before, after, parent) }
 }
 
-proof fn no_overrides_equals_parent<T: Owned>(tree: Tree<T>, list: ListId) {
-  require tree.shape.parent_of(list) is not none
-  require every override: Override { override.list != list or not tree.holds(override) }
-
-  layer = tree.layers[list.index]
-
-  claim layer.order.items == layer.order.parent
-    and every item: ItemId { not layer.changes.has(item) }
-
-  prove every item: ItemId { not layer.changes.has(item) and not layer.moves(item) } by {
-    prove not tree.holds(Override { list, item, kind: :move })
-    if layer.changes.get(item) is some(change) {
-      prove not tree.holds(Override { list, item, kind: kind_of(change) })
-    }
-  }
-
-  no_changes_equals_parent(layer)
-}
-
 proof fn nothing_to_pass_down<T: Owned>(
   before: Tree<T>,
   after: Tree<T>,
