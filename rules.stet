@@ -27,53 +27,6 @@ spec fn Tree.keeps_all_values(self, before: Tree<T>) -> Bool {
   }
 }
 
-// Whether an origin names the nearest lists that added, replaced and moved an item.
-spec fn Tree.is_origin(self, list: ListId, item: ItemId, origin: Origin) -> Bool {
-  top = origin.added_in
-  (top == list or @shape.is_below(list, top))
-    and @has_list(top)
-    and (if origin.is_orphan {
-      @layers[top.index].is_orphan(item)
-    } else {
-      @layers[top.index].is_added(item)
-    })
-    and @is_origin_so_far(list, item, top, origin.replaced_in, origin.moved_in)
-}
-
-spec fn Tree.is_origin_so_far(
-  self,
-  list: ListId,
-  item: ItemId,
-  top: ListId,
-  replaced_in: ListId?,
-  moved_in: ListId?,
-) -> Bool {
-  @is_nearest(Override { list, item, kind: :addition }, top, none)
-    and @is_nearest(Override { list, item, kind: :orphan }, top, none)
-    and @is_nearest(Override { list, item, kind: :replacement }, top, replaced_in)
-    and @is_nearest(Override { list, item, kind: :move }, top, moved_in)
-}
-
-// Whether `found` is the first list to have such an override, going up from the override's own list
-// to just below `top`.
-spec fn Tree.is_nearest(self, wanted: Override, top: ListId, found: ListId?) -> Bool {
-  (if found is some(list) {
-    @is_on_the_way(wanted.list, top, list) and @holds(Override { ..wanted, list })
-  } else {
-    true
-  })
-    and every list: ListId {
-      if @is_on_the_way(wanted.list, found else top, list) {
-        not @holds(Override { ..wanted, list })
-      }
-    }
-}
-
-// Whether a list is `bottom`, or one of its ancestors that comes after `top`.
-spec fn Tree.is_on_the_way(self, bottom: ListId, top: ListId, list: ListId) -> Bool {
-  (list == bottom or @shape.is_below(bottom, list)) and list.index > top.index
-}
-
 // Whether this is `before` with a new item at a position of a list.
 spec fn Tree.has_inserted(self, before: Tree<T>, list: ListId, at: Int, item: ItemId) -> Bool {
   before.items_made <= Int(item) < @items_made

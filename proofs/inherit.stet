@@ -30,35 +30,6 @@ proof fn is_older<T: Owned>(tree: Tree<T>, list: ListId, item: ItemId) {
   if not 0 <= Int(item) < tree.items_made { has_no_value(tree.shape, tree.layers, list, item) }
 }
 
-// Whether `below` has each list from `list` up to just below `top`, and none of them placed the
-// item.
-spec fn Tree.is_way_up(self, list: ListId, below: [ListId], top: ListId, item: ItemId) -> Bool {
-  (below.first() else top) == list and every i in 0..below.size {
-    @shape.parent_of(below[i]) == (below.get(i + 1) else top)
-      and not @layers[below[i].index].order.places(item)
-  }
-}
-
-// If a list on the way up lacks an item, then so does the list at the bottom.
-proof fn passed_over<T: Owned>(
-  tree: Tree<T>,
-  list: ListId,
-  below: [ListId],
-  top: ListId,
-  item: ItemId,
-  step: Int,
-) {
-  require tree.is_way_up(list, below, top, item), 0 <= step <= below.size
-  decreases step
-
-  claim if tree.items(list).has(item) { tree.items(below.get(step) else top).has(item) }
-
-  if step > 0 {
-    passed_over(tree, list, below, top, item, step - 1)
-    inherited_items(tree.layers[below[step - 1].index].order, item)
-  }
-}
-
 // Whether each list gives an item the value that it did, or none if it gave it none.
 spec fn has_same_own_values<T: Owned>(before: [Layer<T>], after: [Layer<T>], item: ItemId) -> Bool {
   before.size == after.size and every list: ListId {
@@ -340,20 +311,6 @@ proof fn is_visited<T: Owned>(
   claim if shape.is_below(list, top) { done.has(list) or is_above(shape, layers, list, item) }
 
   if shape.parent_of(list) is some(parent) { is_visited(shape, layers, done, top, parent, item) }
-}
-
-// The next of a list's ancestors above `current` is the parent of that one.
-proof fn steps_up(shape: Shape, list: ListId, current: ListId) {
-  require current == list or shape.is_below(list, current)
-  decreases list.index
-
-  claim if shape.parent_of(current) is some(parent) {
-    shape.is_below(list, parent) and every other: ListId {
-      not (shape.is_below(list, other) and parent.index < other.index < current.index)
-    }
-  }
-
-  if current != list and shape.parent_of(list) is some(above) { steps_up(shape, above, current) }
 }
 
 proof fn one_less_left(done: SpecSet<ListId>, list: ListId, count: Size) {
