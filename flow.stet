@@ -220,6 +220,8 @@ fn forget_removals<T: Owned>(shape: Shape, edit layers: [Layer<T>], top: ListId,
   }
 }
 
+// Claims are written in terms of these definitions, which are never compiled.
+
 // Whether each child of a list is ready to follow the edit that gave that list these items.
 spec fn children_await<T: Owned>(
   shape: Shape,
@@ -300,6 +302,18 @@ spec fn queues_changes<T: Owned>(
 spec fn is_reached(shape: Shape, done: SpecSet<ListId>, top: ListId, list: ListId) -> Bool {
   list == top
     or (shape.parent_of(list) is some(parent) and done.has(parent) and shape.is_below(list, top))
+}
+
+// Whether each of a list's children is done, or waiting to be.
+spec fn has_queued_children(
+  shape: Shape,
+  done: SpecSet<ListId>,
+  pending: [ListId],
+  parent: ListId,
+) -> Bool {
+  every child: ListId {
+    if shape.parent_of(child) == parent { done.has(child) or pending.has(child) }
+  }
 }
 
 spec fn is_pending(pending: [(ListId, Edit)], list: ListId) -> Bool {

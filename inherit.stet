@@ -5,7 +5,7 @@
 pub module
 
 part adopting, flow, lookup, overrides, promoting, rules, saving
-part proofs/adopting, proofs/inherit, proofs/lookup, proofs/overrides, proofs/promoting
+part proofs/adopting, proofs/flow, proofs/inherit, proofs/lookup, proofs/overrides, proofs/promoting
 
 import json { Json }
 

@@ -278,50 +278,6 @@ proof fn older_lists_keep_their_values<T: Owned>(
   }
 }
 
-// Whether each of a list's children is done, or waiting to be.
-spec fn has_queued_children(
-  shape: Shape,
-  done: SpecSet<ListId>,
-  pending: [ListId],
-  parent: ListId,
-) -> Bool {
-  every child: ListId {
-    if shape.parent_of(child) == parent { done.has(child) or pending.has(child) }
-  }
-}
-
-// A walk that only stops where a list has an item reaches every list that has nothing above it.
-proof fn is_visited<T: Owned>(
-  shape: Shape,
-  layers: [Layer<T>],
-  done: SpecSet<ListId>,
-  top: ListId,
-  list: ListId,
-  item: ItemId,
-) {
-  require layers.size == shape.size(), done.has(top)
-  require every other: ListId {
-    if done.has(other) and shape.has(other) and layers[other.index].value(item) is none {
-      has_queued_children(shape, done, [], other)
-    }
-  }
-
-  decreases list.index
-
-  claim if shape.is_below(list, top) { done.has(list) or is_above(shape, layers, list, item) }
-
-  if shape.parent_of(list) is some(parent) { is_visited(shape, layers, done, top, parent, item) }
-}
-
-proof fn one_less_left(done: SpecSet<ListId>, list: ListId, count: Size) {
-  require not done.has(list)
-  decreases count
-
-  claim lists_left(done.with_key(list), count) == lists_left(done, count) - Int(list.index < count)
-
-  if count > 0 { one_less_left(done, list, count - 1) }
-}
-
 // Whether a list has the same parent in two trees, stores the same and reads the same.
 internal spec fn Tree.has_same_list(self, other: Tree<T>, list: ListId) -> Bool {
   if not (@has_list(list) and other.has_list(list)) { return false }
