@@ -4,8 +4,9 @@
 
 pub module
 
-part adopting, flow, lookup, overrides, promoting, rules, saving
-part proofs/adopting, proofs/flow, proofs/inherit, proofs/lookup, proofs/overrides, proofs/promoting
+part adopting, flow, loading, lookup, overrides, promoting, rules, saving
+part proofs/adopting, proofs/flow, proofs/inherit, proofs/loading, proofs/lookup, proofs/overrides
+part proofs/promoting
 
 import json { Json }
 
@@ -21,7 +22,7 @@ import ./layer {
 import ./order {
   Edit, Order, are_rows_over, has_its_rows, inherited_items, inherited_position, same_rows,
 }
-import ./saved { Saved, SavedChange, SavedList }
+import ./json_text { Saved, SavedChange, SavedList }
 import ./shape { Shape }
 import ./sparse { Mark, Sparse, one_more }
 
@@ -74,11 +75,11 @@ Refusal is Shown {
 }
 
 // Why a tree can't be saved: one of its values couldn't be loaded again.
-pub type Unsavable = saved.Unsavable
+pub type Unsavable = json_text.Unsavable
 
 // Why a text can't be loaded: `:not_a_saved_tree(reason)`, `:unknown_version(version)` or
 // `:impossible_tree(list, reason)`, where `list` is the number of the list at fault.
-pub type BadText = saved.BadText
+pub type BadText = json_text.BadText
 
 // A base list, and all the lists that are derived from it or from each other.
 pub type Tree<T: Owned> { shape: Shape, layers: List<Layer<T>>, items_made: Int }

@@ -185,76 +185,3 @@ spec fn reports<T: Owned>(before: [Layer<T>], after: [Layer<T>], report: [Overri
 spec fn items_above<T: Owned>(layers: [Layer<T>], parent: ListId?) -> [ItemId] {
   if parent is some(list) { items_of(layers, list) } else { [] }
 }
-
-// Whether a list below `parent` may have these marks and this change of an item.
-spec fn Tree.allows(
-  self,
-  parent: ListId?,
-  item: ItemId,
-  change: read Change<T>?,
-  is_skipped: Bool,
-  is_placed: Bool,
-) -> Bool {
-  is_in_parent = items_above(@layers, parent).has(item)
-  0 <= Int(item) < @items_made and match change {
-    none | some(:replaced(_)) => is_in_parent and is_skipped == is_placed
-    some(:added(_)) => is_placed and not is_in_parent
-    some(:orphaned(_)) => is_placed and not is_in_parent and parent is not none
-    some(:removed) => not is_placed
-      and is_skipped == is_in_parent
-      and parent is some(above)
-      and @value(above, item) is not none
-  }
-}
-
-// Whether a layer could be that of a list below `parent`.
-spec fn Tree.has_room_for(self, layer: Layer<T>, parent: ListId?) -> Bool {
-  layer.is_sound() and layer.order.parent == items_above(@layers, parent) and every item: ItemId {
-    (if layer.changes.has(item) { 0 <= Int(item) < @items_made } else { true })
-      and (not layer.is_orphan(item) or parent is not none)
-      and (not layer.has_removed(item)
-        or (parent is some(above) and @value(above, item) is not none))
-  }
-}
-
-// Whether a saved tree has all that this one stores, and nothing else.
-spec fn Tree.is_saved_as(self, whole: Saved<T>) -> Bool {
-  whole.items_made == @items_made
-    and whole.lists.size == @shape.size()
-    and @starts_as(whole.lists, whole.lists.size)
-}
-
-// Whether the oldest `count` lists are saved as the first of these.
-spec fn Tree.starts_as(self, lists: [SavedList<T>], count: Int) -> Bool {
-  count <= lists.size and every list: ListId {
-    if list.index < count { @is_list_saved_as(list, lists[list.index]) }
-  }
-}
-
-spec fn Tree.is_list_saved_as(self, list: ListId, saved_list: SavedList<T>) -> Bool {
-  @has_list(list)
-    and saved_list.parent == @shape.parent_of(list)?.number()
-    and is_layer_saved_as(@layers[list.index], saved_list)
-}
-
-spec fn is_layer_saved_as<T: Owned>(layer: Layer<T>, list: SavedList<T>) -> Bool {
-  list.skipped == layer.order.skipped.marks
-    and list.placed == layer.order.placed.marks
-    and are_entries_of(list.changes, layer.changes)
-}
-
-// Whether the entries have each of the changes just once, and no others.
-spec fn are_entries_of<T: Owned>(
-  entries: [SavedChange<T>],
-  changes: Map<ItemId, Change<T>>,
-) -> Bool {
-  (every entry in entries { identical(changes.get(entry.item), some(entry.change)) })
-    and (every item: ItemId {
-      if changes.has(item) {
-        any entry in entries { entry.item == item }
-      }
-    })
-    and every j in 0..entries.size {
-      every i in 0..j { entries[i].item != entries[j].item }
-    }
-}

@@ -1,20 +1,17 @@
-// Saving a tree as text, and loading it again.
+// Saving a tree. This gathers what each list stores, and json_text.stet writes that as text.
 
 part of inherit
 
 // Returns the tree as JSON text, which holds only each list's differences from its parent.
-pub fn Tree.save<T: Owned + Copy + Json>(self) -> Text fails Unsavable { saved.write(@to_saved()) }
-
-// Makes a tree from the text that `save` returned. Every id means what it did in the saved tree.
-pub fn Tree.load<T: Owned + Json>(text: [u8]) -> Tree<T> fails BadText {
-  Tree<T>.from_saved(saved.parse<T>(text))
+pub fn Tree.save<T: Owned + Copy + Json>(self) -> Text fails Unsavable {
+  json_text.write(@to_saved())
 }
 
 internal fn Tree.to_saved<T: Owned + Copy>(self) -> Saved<T> {
-  claim @is_saved_as(result) and result.version == saved.version
+  claim @is_saved_as(result) and result.version == json_text.version
 
   lists = List.filled_by(@shape.size(), index => @saved_list(ListId.at(index)))
-  Saved { version: saved.version, items_made: @items_made, lists }
+  Saved { version: json_text.version, items_made: @items_made, lists }
 }
 
 fn Tree.saved_list<T: Owned + Copy>(self, list: ListId) -> SavedList<T> {
@@ -33,250 +30,46 @@ fn Tree.saved_list<T: Owned + Copy>(self, list: ListId) -> SavedList<T> {
   }
 }
 
-internal fn Tree.from_saved(take whole: Saved<T>) -> Tree<T> fails BadText {
-  proved require not whole.lists.is_empty() and whole.items_made >= 0
+// Claims are written in terms of these definitions, which are never compiled.
 
-  claim if succeeds { result.is_saved_as(whole) }
-  claim every original: Tree<T> {
-    if original.is_saved_as(whole) { succeeds }
-  }
-
-  Saved { items_made, lists, .. } = take whole
-  var tree = Tree<T> { shape: Shape.new(), layers: [Layer.new(0, proof_only([]))], items_made }
-  for number, list in take lists {
-    // The tree holds the lists so far, just as they were saved.
-    invariant tree.shape.size() == max(number, 1) and tree.items_made == items_made
-    invariant tree.starts_as((old whole).lists, number)
-
-    prove every original: Tree<T> {
-      if original.is_saved_as(old whole) { tree.can_take(original, ListId.at(number), list) }
-    } by {
-      can_take_next_list(tree, original, (old whole).lists, number)
-    }
-
-    tree.load_list(number, list) catch Fault(fault) { fail :impossible_tree(number, fault.reason) }
-  }
-
-  tree
+// Whether a saved tree has all that this one stores, and nothing else.
+spec fn Tree.is_saved_as(self, whole: Saved<T>) -> Bool {
+  whole.items_made == @items_made
+    and whole.lists.size == @shape.size()
+    and @starts_as(whole.lists, whole.lists.size)
 }
 
-// What's wrong with a saved list, in words that follow its name.
-type Fault { reason: Text }
-
-// The first list takes the place of the empty base.
-fn Tree.load_list(edit self, number: Int, take list: SavedList<T>) fails Fault {
-  proved require @shape.size() == max(number, 1) and number >= 0
-
-  claim every original: Tree<T> {
-    if (old self).can_take(original, ListId.at(number), list) { succeeds }
+// Whether the oldest `count` lists are saved as the first of these.
+spec fn Tree.starts_as(self, lists: [SavedList<T>], count: Int) -> Bool {
+  count <= lists.size and every list: ListId {
+    if list.index < count { @is_list_saved_as(list, lists[list.index]) }
   }
+}
 
-  claim if succeeds {
-    @shape.size() == number + 1
-      and @items_made == old @items_made
-      and @is_list_saved_as(ListId.at(number), list)
-      and every older: ListId {
-        if older.index < number {
-          identical(@layers[older.index], (old @layers)[older.index])
-            and @shape.parent_of(older) == (old @shape).parent_of(older)
-        }
+spec fn Tree.is_list_saved_as(self, list: ListId, saved_list: SavedList<T>) -> Bool {
+  @has_list(list)
+    and saved_list.parent == @shape.parent_of(list)?.number()
+    and is_layer_saved_as(@layers[list.index], saved_list)
+}
+
+spec fn is_layer_saved_as<T: Owned>(layer: Layer<T>, list: SavedList<T>) -> Bool {
+  list.skipped == layer.order.skipped.marks
+    and list.placed == layer.order.placed.marks
+    and are_entries_of(list.changes, layer.changes)
+}
+
+// Whether the entries have each of the changes just once, and no others.
+spec fn are_entries_of<T: Owned>(
+  entries: [SavedChange<T>],
+  changes: Map<ItemId, Change<T>>,
+) -> Bool {
+  (every entry in entries { identical(changes.get(entry.item), some(entry.change)) })
+    and (every item: ItemId {
+      if changes.has(item) {
+        any entry in entries { entry.item == item }
       }
-  }
-
-  claim never panics
-
-  if number == 0 {
-    if list.parent is not none { fail Fault { reason: "is the base, but has a parent" } }
-    @layers[0] = @load_layer(none, list)
-    return
-  }
-
-  parent_number = list.parent else fail Fault { reason: "has no parent" }
-  parent = @list_numbered(parent_number)
-    else fail Fault { reason: "has list {parent_number} as its parent, which isn't an older list" }
-  @layers.push(@load_layer(parent, list))
-  _ = @shape.add(parent)
-  proof older_lists_keep_their_values(old @shape, old @layers, @shape, @layers)
-}
-
-// Checks that a list's saved differences are differences from this parent.
-fn Tree.load_layer(self, parent: ListId?, take list: SavedList<T>) -> Layer<T> fails Fault {
-  proved require if parent is some(above) { @has_list(above) }
-
-  claim if succeeds {
-    @has_room_for(result, parent) and is_layer_saved_as(result, list)
-  }
-
-  claim every layer: Layer<T> {
-    if @has_room_for(layer, parent) and is_layer_saved_as(layer, list) { succeeds }
-  }
-
-  claim never panics
-
-  (skipped, placed) = @load_rows(parent, list.skipped, list.placed)
-  changes = changes_by_item(take list.changes)
-  (skips, places) = (Set.of(skipped.items()), Set.of(placed.items()))
-  named = places.union(skips).union(Set.of(changes.keys()))
-  prove every item: ItemId { skips.has(item) == skipped.has(item) }
-  prove every item: ItemId { places.has(item) == placed.has(item) }
-  prove every item: ItemId {
-    named.has(item) == (skips.has(item) or places.has(item) or changes.has(item))
-  }
-
-  for item in named {
-    invariant every done: ItemId {
-      if named.has(done) and not _rest.has(done) {
-        @allows(parent, done, changes.get(done), skipped.has(done), placed.has(done))
-      }
+    })
+    and every j in 0..entries.size {
+      every i in 0..j { entries[i].item != entries[j].item }
     }
-
-    prove every layer: Layer<T> {
-      if @has_room_for(layer, parent) and is_layer_saved_as(layer, old list) {
-        @allows(parent, item, changes.get(item), skipped.has(item), placed.has(item))
-      }
-    } by {
-      inherited_items(layer.order, item)
-      if parent is some(above) { is_older(self, above, item) }
-    }
-
-    @check_item(parent, item, changes.get(item), skips.has(item), places.has(item))
-  }
-
-  prove every item: ItemId {
-    if skipped.has(item) or placed.has(item) or changes.has(item) {
-      @allows(parent, item, changes.get(item), skipped.has(item), placed.has(item))
-    }
-  }
-
-  order = Order.of_rows(skipped, placed, proof_only(items_above(@layers, parent)))
-  layer = Layer.of_parts(order, changes)
-  prove every item: ItemId { layer.accounts_for(item) } by { inherited_items(layer.order, item) }
-  layer
-}
-
-// Returns the two rows of a list's order.
-fn Tree.load_rows(
-  self,
-  parent: ListId?,
-  take skips: List<Mark>,
-  take places: List<Mark>,
-) -> (Sparse, Sparse) fails Fault {
-  proved require if parent is some(above) { @has_list(above) }
-
-  claim never panics
-  claim if succeeds {
-    result.0.marks == skips
-      and result.1.marks == places
-      and are_rows_over(result.0, result.1, items_above(@layers, parent))
-  }
-
-  claim every order: Order {
-    if order.parent == items_above(@layers, parent)
-        and order.skipped.marks == skips
-        and order.placed.marks == places {
-      succeeds
-    }
-  } by {
-    has_its_rows(order)
-  }
-
-  parent_size = if parent is some(above) { @size(above) } else { 0 }
-  skipped = Sparse.of(parent_size, skips)
-    else fail Fault { reason: "skips positions that are out of order, or outside its parent" }
-  for mark in skipped.marks {
-    if not (parent is some(above) and @item_at(above, mark.at) == mark.item) {
-      fail Fault { reason: "skips item {mark.item}, which its parent doesn't have at {mark.at}" }
-    }
-  }
-
-  size = (parent_size - skipped.marks.size).checked_add(places.size)
-    else fail Fault { reason: "is too long" }
-  placed = Sparse.of(size, places)
-    else fail Fault { reason: "places items at positions that are out of order, or outside it" }
-  var seen = Set<ItemId>()
-  for done, mark in placed.marks {
-    invariant every item: ItemId {
-      seen.has(item) == any i in 0..done { placed.marks[i].item == item }
-    }
-
-    invariant every j in 0..done {
-      every i in 0..j { placed.marks[i].item != placed.marks[j].item }
-    }
-
-    if seen.has(mark.item) { fail Fault { reason: "has item {mark.item} twice" } }
-    seen.add(mark.item)
-  }
-
-  (skipped, placed)
-}
-
-fn changes_by_item<T: Owned>(take entries: List<SavedChange<T>>) -> Map<ItemId, Change<T>>
-    fails Fault {
-  claim if succeeds { are_entries_of(entries, result) }
-  claim every map: Map<ItemId, Change<T>> {
-    if are_entries_of(entries, map) { succeeds }
-  }
-
-  var changes = Map<ItemId, Change<T>>()
-  for done, entry in take entries {
-    invariant are_entries_of((old entries)[..done], changes)
-
-    if changes.has(entry.item) { fail Fault { reason: "changes item {entry.item} twice" } }
-    changes[entry.item] = take entry.change
-  }
-
-  changes
-}
-
-// Checks that all that a list has saved about one item agrees with what its ancestors have.
-fn Tree.check_item(
-  self,
-  parent: ListId?,
-  item: ItemId,
-  change: read Change<T>?,
-  is_skipped: Bool,
-  is_placed: Bool,
-) fails Fault {
-  proved require if parent is some(above) { @has_list(above) }
-  proved require if is_skipped { items_above(@layers, parent).has(item) }
-
-  claim succeeds == @allows(parent, item, change, is_skipped, is_placed)
-  claim never panics
-
-  if @item_numbered(item.number()) is none {
-    fail Fault { reason: "names item {item}, a number that was never given out" }
-  }
-
-  is_in_parent = is_skipped or (parent is some(above) and @has_item(above, item))
-  is_inherited = is_in_parent and not is_skipped
-  if is_inherited and is_placed { fail Fault { reason: "has item {item} twice" } }
-
-  is_here = is_inherited or is_placed
-  is_possible = match change {
-    none => is_here and is_in_parent
-    some(:replaced(_)) => is_here and is_in_parent
-    some(:added(_)) => is_here and not is_in_parent
-    some(:orphaned(_)) => is_here and not is_in_parent and parent is not none
-    some(:removed) => not is_here and parent is some(above) and @value_of(above, item) is not none
-  }
-
-  if not is_possible {
-    fail Fault { reason: "has an override of item {item} that can't be there" }
-  }
-}
-
-// Unlike `position_of`, this doesn't search the base's items.
-fn Tree.has_item(self, list: ListId, item: ItemId) -> Bool {
-  proved require @has_list(list)
-
-  claim result == @items(list).has(item)
-  claim never panics
-
-  var current = list
-  loop {
-    invariant @has_list(current) and @items(current).has(item) == @items(list).has(item)
-
-    if @layer(current).changes.get(item) is some(change) { return change is not :removed }
-    current = @parent(current) else return false
-  }
 }

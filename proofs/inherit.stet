@@ -278,66 +278,6 @@ proof fn older_lists_keep_their_values<T: Owned>(
   }
 }
 
-// Whether a list has the same parent in two trees, stores the same and reads the same.
-internal spec fn Tree.has_same_list(self, other: Tree<T>, list: ListId) -> Bool {
-  if not (@has_list(list) and other.has_list(list)) { return false }
-  (mine, theirs) = (@layers[list.index], other.layers[list.index])
-  @shape.parent_of(list) == other.shape.parent_of(list)
-    and identical(mine.order.skipped, theirs.order.skipped)
-    and identical(mine.order.placed, theirs.order.placed)
-    and mine.order.parent == theirs.order.parent
-    and mine.order.items == theirs.order.items
-    and (every item: ItemId { identical(mine.changes.get(item), theirs.changes.get(item)) })
-    and every item: ItemId { identical(@value(list, item), other.value(list, item)) }
-}
-
-proof fn saved_alike<T: Owned>(
-  a: Tree<T>,
-  b: Tree<T>,
-  lists: [SavedList<T>],
-  count: Int,
-  list: ListId,
-) {
-  require a.starts_as(lists, count), b.starts_as(lists, count), list.index < count
-  decreases list.index
-
-  claim a.has_same_list(b, list)
-
-  prove a.is_list_saved_as(list, lists[list.index]), b.is_list_saved_as(list, lists[list.index])
-
-  if a.shape.parent_of(list) is some(parent) { saved_alike(a, b, lists, count, parent) }
-  same_rows(a.layers[list.index].order, b.layers[list.index].order)
-}
-
-// Whether a tree that's being loaded is ready for one of the lists of the tree that was saved.
-spec fn Tree.can_take(self, original: Tree<T>, list: ListId, saved_list: SavedList<T>) -> Bool {
-  original.is_list_saved_as(list, saved_list)
-    and @has_room_for(original.layers[list.index], original.shape.parent_of(list))
-}
-
-proof fn can_take_next_list<T: Owned>(
-  tree: Tree<T>,
-  original: Tree<T>,
-  lists: [SavedList<T>],
-  number: Size,
-) {
-  require tree.starts_as(lists, number), original.starts_as(lists, lists.size), number < lists.size
-  require tree.items_made == original.items_made
-
-  list = ListId.at(number)
-
-  claim tree.can_take(original, list, lists[number])
-
-  prove original.is_list_saved_as(list, lists[number])
-  if original.shape.parent_of(list) is some(parent) {
-    saved_alike(tree, original, lists, number, parent)
-  }
-
-  prove every item: ItemId { number > 0 or not original.layers[number].is_orphan(item) } by {
-    prove number > 0 or not is_orphan(original.layers, Override { list, item, kind: :orphan })
-  }
-}
-
 // These are for proved.stet, which can't look inside a tree.
 
 internal proof fn items_have_values<T: Owned>(tree: Tree<T>, list: ListId, item: ItemId) {
@@ -401,23 +341,4 @@ internal proof fn same_anchor<T: Owned>(
   inherited_items(order, item)
   prove order.is_attached(was_at)
   unfold order.stays_attached_in(after.items(list))
-}
-
-// Whether two trees differ at most in the order of their maps of changes.
-internal spec fn Tree.is_same_as(self, other: Tree<T>) -> Bool {
-  @items_made == other.items_made and @shape.size() == other.shape.size() and every list: ListId {
-    if @has_list(list) { @has_same_list(other, list) }
-  }
-}
-
-internal proof fn same_if_saved_alike<T: Owned>(a: Tree<T>, b: Tree<T>) {
-  claim every whole: Saved<T> {
-    if a.is_saved_as(whole) and b.is_saved_as(whole) { a.is_same_as(b) }
-  } by {
-    prove every list: ListId {
-      if a.has_list(list) { a.has_same_list(b, list) }
-    } by {
-      saved_alike(a, b, whole.lists, whole.lists.size, list)
-    }
-  }
 }

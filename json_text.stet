@@ -1,4 +1,5 @@
-// The layout of a saved tree, which README.md documents. It's what each list stores in memory.
+// Writes and reads the JSON text of a saved tree. Its layout, which README.md documents, is what
+// each list stores in memory.
 //
 // Callers keep these texts for years. So any change to these types, or to the names in `Mark` and
 // `Change`, needs a new version.
