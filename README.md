@@ -160,7 +160,7 @@ These hold for every tree that the calls can build or load, of any size and dept
 - **No text crashes the load,** and any tree that it gives keeps all of these rules. No tree crashes the save.
 - **Every call on a tree's own lists ends, and no read of them panics.** An edit can only panic at one of two run-time checks: that a `ListId` is in the tree, and that a count of items stays below 2^63.
 
-proved.stet states the main rules by the public calls alone. The rest are claims on the methods, in the terms of rules.stet.
+proved.stet states the main rules by the public calls alone. The rest are claims on the methods, in the terms of terms.stet and of their own files.
 
 These are only tested:
 

@@ -1,10 +1,16 @@
 // Lists that are derived from a base list by local changes, and keep following the base as it's
 // edited. Each reads by position as an ordinary list does, and stores only its differences from its
 // parent.
+//
+// This file has the types, and the calls that make, read and edit a list. The other calls are in:
+// - lookup.stet: item_at, value_of, position_of and origin
+// - overrides.stet: overrides, orphans, has_override, revert and keep
+// - promoting.stet and adopting.stet: promote and adopt
+// - saving.stet and loading.stet: save and load
 
 pub module
 
-part adopting, flow, loading, lookup, overrides, promoting, rules, saving
+part adopting, flow, loading, lookup, overrides, promoting, saving, terms
 part proofs/adopting, proofs/flow, proofs/inherit, proofs/loading, proofs/lookup, proofs/overrides
 part proofs/promoting
 
@@ -16,13 +22,13 @@ import ./items {
   nearest_survivor, others_keep_their_order, removed, same_but, same_survivor, subject,
   thinned_twice, thinning_closes_up,
 }
+import ./json_text { Saved, SavedChange, SavedList }
 import ./layer {
   Change, Layer, no_changes_equals_parent, same_changes_but, unchanged_keeps_own_work,
 }
 import ./order {
   Edit, Order, are_rows_over, has_its_rows, inherited_items, inherited_position, same_rows,
 }
-import ./json_text { Saved, SavedChange, SavedList }
 import ./shape { Shape }
 import ./sparse { Mark, Sparse, one_more }
 

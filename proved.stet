@@ -2,7 +2,7 @@
 // the package's users can't import it.
 //
 // Each law only reads a tree by its public calls, so it doesn't share a slip in the terms of
-// rules.stet. Each holds for every tree that those calls can build or load.
+// the calls' own claims. Each holds for every tree that those calls can build or load.
 
 import ./inherit {
   ItemId, Kind, ListId, Override, Tree, adoption_keeps_mine, adoption_keeps_mine_attached,

@@ -1,6 +1,9 @@
-// Lemmas about whole trees.
+// Lemmas about the values in a tree, and how an edit or a new list leaves them. Those that belong
+// to one subject, such as loading, are in the file of that name.
 
 part of inherit
+
+// Which items have values
 
 proof fn has_a_value<T: Owned>(shape: Shape, layers: [Layer<T>], list: ListId, item: ItemId) {
   require is_in_step(shape, layers), shape.has(list)
@@ -29,6 +32,8 @@ proof fn is_older<T: Owned>(tree: Tree<T>, list: ListId, item: ItemId) {
   has_a_value(tree.shape, tree.layers, list, item)
   if not 0 <= Int(item) < tree.items_made { has_no_value(tree.shape, tree.layers, list, item) }
 }
+
+// Which values an edit changes
 
 // Whether each list gives an item the value that it did, or none if it gave it none.
 spec fn has_same_own_values<T: Owned>(before: [Layer<T>], after: [Layer<T>], item: ItemId) -> Bool {
@@ -136,25 +141,6 @@ proof fn reaches_down<T: Owned>(tree: Tree<T>, top: ListId, list: ListId, item: 
   }
 }
 
-// A list's values only depend on it and its ancestors.
-proof fn same_above<T: Owned>(before: Tree<T>, after: Tree<T>, list: ListId) {
-  require before.has_list(list), after.has_list(list)
-  require every other: ListId {
-    if other == list or before.shape.is_below(list, other) {
-      other.index < after.layers.size
-        and other.index < before.layers.size
-        and after.shape.parent_of(other) == before.shape.parent_of(other)
-        and identical(after.layers[other.index], before.layers[other.index])
-    }
-  }
-
-  decreases list.index
-
-  claim every item: ItemId { identical(after.value(list, item), before.value(list, item)) }
-
-  if before.shape.parent_of(list) is some(parent) { same_above(before, after, parent) }
-}
-
 proof fn nothing_to_pass_down<T: Owned>(
   before: Tree<T>,
   after: Tree<T>,
@@ -173,6 +159,8 @@ proof fn nothing_to_pass_down<T: Owned>(
 
   values_stay(after.shape, before.layers, after.layers, top, item)
 }
+
+// Why no removal goes stale
 
 // Whether each item that a list gave a value to is still in that list, or in an ancestor.
 spec fn loses_no_item<T: Owned>(shape: Shape, before: [Layer<T>], after: [Layer<T>]) -> Bool {
@@ -222,6 +210,27 @@ proof fn no_removal_goes_stale<T: Owned>(shape: Shape, before: [Layer<T>], after
   } by {
     if shape.parent_of(list) is some(parent) { keeps_a_value(shape, before, after, parent, item) }
   }
+}
+
+// Adding a list
+
+// A list's values only depend on it and its ancestors.
+proof fn same_above<T: Owned>(before: Tree<T>, after: Tree<T>, list: ListId) {
+  require before.has_list(list), after.has_list(list)
+  require every other: ListId {
+    if other == list or before.shape.is_below(list, other) {
+      other.index < after.layers.size
+        and other.index < before.layers.size
+        and after.shape.parent_of(other) == before.shape.parent_of(other)
+        and identical(after.layers[other.index], before.layers[other.index])
+    }
+  }
+
+  decreases list.index
+
+  claim every item: ItemId { identical(after.value(list, item), before.value(list, item)) }
+
+  if before.shape.parent_of(list) is some(parent) { same_above(before, after, parent) }
 }
 
 // Whether a tree's parts are those that it had, and one more list.
@@ -302,18 +311,6 @@ internal proof fn is_inherited_from<T: Owned>(
   claim order.inherits(parent_at, at)
 
   inherited_position(order, parent_at, at)
-}
-
-internal spec fn Tree.is_reported(self, before: Tree<T>, report: [Override]) -> Bool {
-  reports(before.layers, @layers, report)
-}
-
-// Whether a list has kept the values that it gave, its moves, and the anchors of its attached
-// items.
-internal spec fn Tree.keeps_own_work(self, before: Tree<T>, list: ListId) -> Bool {
-  @has_list(list)
-    and before.has_list(list)
-    and @layers[list.index].keeps_own_work(before.layers[list.index], none)
 }
 
 internal proof fn same_anchor<T: Owned>(
