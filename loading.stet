@@ -90,12 +90,12 @@ fn Tree.load_layer(self, parent: ListId?, take list: SavedList<T>) -> Layer<T> f
 
   (skipped, placed) = @load_rows(parent, list.skipped, list.placed)
   changes = changes_by_item(take list.changes)
-  (skips, places) = (Set.of(skipped.items()), Set.of(placed.items()))
-  named = places.union(skips).union(Set.of(changes.keys()))
-  prove every item: ItemId { skips.has(item) == skipped.has(item) }
-  prove every item: ItemId { places.has(item) == placed.has(item) }
+  (skipped_items, placed_items) = (Set.of(skipped.items()), Set.of(placed.items()))
+  named = placed_items.union(skipped_items).union(Set.of(changes.keys()))
+  prove every item: ItemId { skipped_items.has(item) == skipped.has(item) }
+  prove every item: ItemId { placed_items.has(item) == placed.has(item) }
   prove every item: ItemId {
-    named.has(item) == (skips.has(item) or places.has(item) or changes.has(item))
+    named.has(item) == (skipped_items.has(item) or placed_items.has(item) or changes.has(item))
   }
 
   for item in named {
@@ -114,7 +114,7 @@ fn Tree.load_layer(self, parent: ListId?, take list: SavedList<T>) -> Layer<T> f
       if parent is some(above) { is_older(self, above, item) }
     }
 
-    @check_item(parent, item, changes.get(item), skips.has(item), places.has(item))
+    @check_item(parent, item, changes.get(item), skipped_items.has(item), placed_items.has(item))
   }
 
   prove every item: ItemId {
@@ -133,22 +133,22 @@ fn Tree.load_layer(self, parent: ListId?, take list: SavedList<T>) -> Layer<T> f
 fn Tree.load_rows(
   self,
   parent: ListId?,
-  take skips: List<Mark>,
-  take places: List<Mark>,
+  take skipped_marks: List<Mark>,
+  take placed_marks: List<Mark>,
 ) -> (Sparse, Sparse) fails Fault {
   proved require if parent is some(above) { @has_list(above) }
 
   claim never panics
   claim if succeeds {
-    result.0.marks == skips
-      and result.1.marks == places
+    result.0.marks == skipped_marks
+      and result.1.marks == placed_marks
       and are_rows_over(result.0, result.1, items_above(@layers, parent))
   }
 
   claim every order: Order {
     if order.parent == items_above(@layers, parent)
-        and order.skipped.marks == skips
-        and order.placed.marks == places {
+        and order.skipped.marks == skipped_marks
+        and order.placed.marks == placed_marks {
       succeeds
     }
   } by {
@@ -156,7 +156,7 @@ fn Tree.load_rows(
   }
 
   parent_size = if parent is some(above) { @size(above) } else { 0 }
-  skipped = Sparse.of(parent_size, skips)
+  skipped = Sparse.of(parent_size, skipped_marks)
     else fail Fault { reason: "skips positions that are out of order, or outside its parent" }
   for mark in skipped.marks {
     if not (parent is some(above) and @item_at(above, mark.at) == mark.item) {
@@ -164,9 +164,9 @@ fn Tree.load_rows(
     }
   }
 
-  size = (parent_size - skipped.marks.size).checked_add(places.size)
+  size = (parent_size - skipped.marks.size).checked_add(placed_marks.size)
     else fail Fault { reason: "is too long" }
-  placed = Sparse.of(size, places)
+  placed = Sparse.of(size, placed_marks)
     else fail Fault { reason: "places items at positions that are out of order, or outside it" }
   var seen = Set<ItemId>()
   for done, mark in placed.marks {
@@ -228,8 +228,7 @@ fn Tree.check_item(
 
   is_here = is_inherited or is_placed
   is_possible = match change {
-    none => is_here and is_in_parent
-    some(:replaced(_)) => is_here and is_in_parent
+    none | some(:replaced(_)) => is_here and is_in_parent
     some(:added(_)) => is_here and not is_in_parent
     some(:orphaned(_)) => is_here and not is_in_parent and parent is not none
     some(:removed) => not is_here and parent is some(above) and @value_of(above, item) is not none
