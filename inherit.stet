@@ -233,8 +233,7 @@ pub fn Tree.remove(edit self, list: ListId, at: Int) -> List<Override> fails Ref
   }
 
   item = @item_at(list, at) else fail :no_such_position(at)
-  proof has_a_value(@shape, @layers, list, item)
-  @take_out(list, at, item, is_override: @is_above(list, item))
+  @take_out(list, at, item, :removal)
 }
 
 // Gives the item at a position a new value, in this list and those below it that haven't replaced
@@ -308,21 +307,19 @@ fn Tree.add(edit self, list: ListId, at: Int, take value: T) -> ItemId {
   item
 }
 
-fn Tree.take_out(
-  edit self,
-  list: ListId,
-  at: Int,
-  item: ItemId,
-  is_override: Bool,
-) -> List<Override> {
+// Why an item leaves a list: the list removes it, or reverts its addition or orphan of it.
+type Cause = removal | revert
+
+// Takes an item out of a list and those below it, and returns the orphans that this makes.
+fn Tree.take_out(edit self, list: ListId, at: Int, item: ItemId, cause: Cause) -> List<Override> {
   proved require @has_list(list) and can_edit(@items(list), :removed(at, item))
-  proved require is_override or not @layers[list.index].order.parent.has(item)
-  proved require not is_override or is_above(@shape, @layers, list, item)
+  proved require cause == :removal or not @layers[list.index].order.parent.has(item)
 
   claim @items(list) == removed((old self).items(list), at)
   claim @is_edit_of(old self, list, item, item) and reports(old @layers, @layers, result)
   claim @layers[list.index].value(item) is none
-    and @layers[list.index].has_removed(item) == is_override
+    and @layers[list.index].has_removed(item)
+      == (cause == :removal and is_above(old @shape, old @layers, list, item))
   claim every other: ListId {
     other == list or goes_one_way((old self).items(other), @items(other), is_removal: true)
   }
@@ -334,7 +331,14 @@ fn Tree.take_out(
   }
 
   proof is_older(self, list, item)
+  proof has_a_value(@shape, @layers, list, item)
   is_still_above = @is_above(list, item)
+
+  // A higher ancestor may have an item that the parent lacks, as when this is an orphan whose
+  // original the parent has removed. If the parent then reverts that, a list that removed its
+  // orphan has to stay without the item. One that reverted its orphan follows the parent, and gets
+  // it back.
+  is_override = cause == :removal and is_still_above
   removal = @layers[list.index].remove(at, item, is_override)
   orphans = pass_down(@shape, edit @layers, list, removal)
   spec passed = @layers

@@ -76,7 +76,7 @@ pub fn Tree.revert(edit self, override: Override) -> List<Override> fails Refusa
       proof inherited_items(@layer(list).order, item)
       at = @layer(list).position_of_placed(item)
       proof others_keep_their_order(@items(list), :removed(at, item))
-      return @take_out(list, at, item, is_override: false)
+      return @take_out(list, at, item, :revert)
     }
     :removal => if @layers[list.index].revert_removal(item) is some(insertion) {
       proof others_keep_their_order((old self).items(list), insertion)

@@ -79,10 +79,11 @@ fn Tree.promote_removal(edit self, override: Override, parent: ListId) -> List<O
   var orphans = List<Override>()
   proof inherited_items(@layer(list).order, item)
   if @layer(list).order.skipped.find(item) is some(at) {
-    proof has_a_value(@shape, @layers, parent, item)
     proof others_keep_their_order(@items(parent), :removed(at, item))
-    orphans = @take_out(parent, at, item, is_override: @is_above(parent, item))
+    orphans = @take_out(parent, at, item, :removal)
   } else {
+    // The parent lacks the item just now, so there's nothing to take out. But a higher list has it,
+    // or this removal would have been forgotten, so the parent has to keep it from coming back.
     @layers[parent.index].remember_removal(item)
     proof same_values(@shape, old @layers, @layers, item)
     proof no_removal_goes_stale(@shape, old @layers, @layers)
