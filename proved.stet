@@ -207,8 +207,8 @@ pub fn my_removal_lasts(edit tree: Tree<Int>, mine: Override, list: ListId, call
     and (tree.has_override(mine) or tree.value_of(mine.list, mine.item) is none)
 }
 
-// Whatever another list does, my addition comes just after the same item, unless that has gone. If
-// it was at the front, it's still there. An adoption has the next law.
+// After any one edit of another list, my addition comes just after the same item, unless that has
+// gone. If it was at the front, it's still there.
 pub fn my_addition_stays_attached(
   edit tree: Tree<Int>,
   mine: Override,
@@ -217,11 +217,19 @@ pub fn my_addition_stays_attached(
 ) -> Bool {
   claim result
 
+  // An adoption is many edits, and has the next law. A child's promotion is an edit of my list.
+  if call is :adopt { return true }
+  if list == mine.list or (call is :promote(_, _) and tree.parent(list) == mine.list) {
+    return true
+  }
+
   if not tree.has_override(mine) or mine.kind != :addition { return true }
   was_at = tree.position_of(mine.list, mine.item) else return false
   anchor = tree.item_at(mine.list, was_at - 1)
-  if not make_unless_it_edits(edit tree, list, call, mine.list) { return true }
+  _ = make(edit tree, list, call) catch _ { return true }
 
+  // To my list, each of the other calls is one edit of another list.
+  prove tree.keeps_own_work(old tree, mine.list) by { cases call }
   proof same_anchor(old tree, tree, mine, was_at)
   at = tree.position_of(mine.list, mine.item) else return false
   tree.item_at(mine.list, at - 1) == anchor
@@ -405,18 +413,6 @@ fn make_unless_aimed_at(
 
   proof if call is :adopt { adoption_keeps_mine(old tree, tree, list, mine) }
   report
-}
-
-// Returns false if the call is refused, is an edit of my own list, or is an adoption.
-fn make_unless_it_edits(edit tree: Tree<Int>, list: ListId, call: Call, mine: ListId) -> Bool {
-  proved require tree.has_list(mine)
-
-  claim if result { tree.keeps_own_work(old tree, mine) }
-
-  if call is :adopt { return false }
-  if list == mine or (call is :promote(_, _) and tree.parent(list) == mine) { return false }
-  _ = make(edit tree, list, call) catch _ { return false }
-  true
 }
 
 fn items_in(tree: Tree<Int>, list: ListId) -> List<ItemId> {
