@@ -74,6 +74,21 @@ pub fn World.apply(edit self, list: ListId, action: Action) -> List<Override> {
   []
 }
 
+// A call that a history has made, with the world from just before it.
+pub data Turn { before: World, list: ListId, action: Action, reported: List<Override> }
+
+// Takes each step, and calls `check` after it. It skips a step that has nothing to act on, or that
+// the parent's override is in the way of. model.tests checks just which promotions are refused, and
+// refusals.tests that they change nothing.
+pub fn World.play<E>(edit self, steps: [Step], check: fn(edit World, Turn) fails E) {
+  for step in steps {
+    (list, action) = @choose(step) else continue
+    before = copy self
+    reported = @apply(list, action) catch :in_the_way(_) { continue }
+    check(edit self, Turn { before, list, action, reported })
+  }
+}
+
 // Generated lists of steps are mostly short, and some cases take a dozen steps to set up.
 pub fn long_history(seed: Int) -> List<Step> {
   var rng = random.new(u64(seed))

@@ -254,26 +254,24 @@ test "a kept orphan whose original is adopted follows the parent from then on" {
 }
 
 test "adopting is promoting one by one in any history" (steps: List<Step>) {
-  _ = compare_history(steps)
+  _ = adopt_after_each_step(steps)
 }
 
 test "adopting is promoting one by one in long histories" {
   set_time_limit(120s)
   var outcomes = Set<Outcome>()
-  for seed in 5000..5100 { outcomes.extend(compare_history(long_history(seed))) }
+  for seed in 5000..5100 { outcomes.extend(adopt_after_each_step(long_history(seed))) }
   expect outcomes == Set.of(Outcome.all)
 }
 
 type Outcome = refused | no_orphans | one_orphan | several_orphans
 
 // After each step, this tries adopting every list, in a copy of the tree.
-fn compare_history(steps: [Step]) -> List<Outcome> {
+fn adopt_after_each_step(steps: [Step]) -> List<Outcome> {
   var world = World.new(), outcomes = List<Outcome>()
-  for step in steps {
-    (list, action) = world.choose(step) else continue
-    _ = world.apply(list, action) catch :in_the_way(_) { continue }
-    for adopted in world.lists { outcomes.push(compare_with_loop(world.tree, adopted)) }
-  }
+  world.play(steps, (now, _) => {
+    for list in now.lists { outcomes.push(compare_with_loop(now.tree, list)) }
+  })
 
   outcomes
 }

@@ -5,27 +5,29 @@ import inherit { ItemId, Kind, ListId, Override, Tree }
 
 import ./actions { Step, World, long_history, view_of }
 
-test "a refused call changes nothing in any history" (steps: List<Step>) { check_history(steps) }
+test "a refused call changes nothing in any history" (steps: List<Step>) { try_bad_calls(steps) }
 
 test "a refused call changes nothing in long histories" {
   set_time_limit(120s)
-  for seed in 2000..2020 { check_history(long_history(seed)) }
+  for seed in 2000..2020 { try_bad_calls(long_history(seed)) }
 }
 
-fn check_history(steps: [Step]) {
-  // This keeps the items that are long gone too, since a caller may still hold their overrides.
-  var world = World.new(), known = Set<ItemId>()
-  for step in steps {
-    (list, action) = world.choose(step) else continue
-    for row in view_of(world.tree, list).rows { known.add(row.item) }
-    _ = world.apply(list, action) catch :in_the_way(_) { continue }
+fn try_bad_calls(steps: [Step]) {
+  var start = World.new()
+  start.play(steps, (world, turn) => {
+    views = world.lists.map(list => view_of(world.tree, list))
+    for list in world.lists { try_blocked_promotions(edit world.tree, list) }
+    try_bad_positions(edit world.tree, turn.list)
 
-    before = world.lists.map(each_list => view_of(world.tree, each_list))
-    for child in world.lists { try_blocked_promotions(edit world.tree, child) }
-    try_bad_positions(edit world.tree, list)
-    for item in known { try_bad_overrides(edit world.tree, list, item) }
-    expect world.lists.map(each_list => view_of(world.tree, each_list)) == before
-  }
+    // This tries the items that are long gone too, since a caller may still hold their overrides.
+    var number = 0
+    while world.tree.item_numbered(number) is some(item) {
+      try_bad_overrides(edit world.tree, turn.list, item)
+      number += 1
+    }
+
+    expect world.lists.map(list => view_of(world.tree, list)) == views
+  })
 }
 
 fn try_bad_positions(edit tree: Tree<Int>, list: ListId) {

@@ -4,18 +4,18 @@
 import inherit { ItemId, ListId, Override, Tree }
 import random
 
-import ./actions { Action, Step, World, busy_adoption, long_history }
+import ./actions { Action, Step, Turn, World, busy_adoption, long_history }
 
-test "the rules hold in any history" (steps: List<Step>) { check_history(World.new(), steps) }
+test "the rules hold in any history" (steps: List<Step>) { check_rules(World.new(), steps) }
 
 test "the rules hold in long histories" {
   set_time_limit(120s)
-  for seed in 0..100 { check_history(World.new(), long_history(seed)) }
+  for seed in 0..100 { check_rules(World.new(), long_history(seed)) }
 }
 
 test "the rules hold when lists with many overrides are adopted" {
   set_time_limit(120s)
-  for seed in 6000..6200 { check_history(World.new(), busy_adoption(seed)) }
+  for seed in 6000..6200 { check_rules(World.new(), busy_adoption(seed)) }
 }
 
 test "the rules hold in a tree that's loaded from damaged text" {
@@ -23,18 +23,14 @@ test "the rules hold in a tree that's loaded from damaged text" {
   var rng = random.new(1), loaded = 0
   for seed in 4000..4100 {
     var world = World.new()
-    for step in long_history(seed)[..60] {
-      (list, action) = world.choose(step) else continue
-      _ = world.apply(list, action) catch :in_the_way(_) { continue }
-    }
-
+    world.play(long_history(seed)[..60], (_, _) => {})
     text = world.tree.save()
     for _ in 0..30 {
       world.tree = Tree<Int>.load(damaged(text, edit rng)) catch _ { continue }
       if world.tree.save() == text { continue }
       loaded += 1
       for list in world.lists { check_list(world.tree, list) }
-      check_history(copy world, long_history(rng.below(1000))[..20])
+      check_rules(copy world, long_history(rng.below(1000))[..20])
     }
   }
 
@@ -57,52 +53,49 @@ fn damaged(text: Str, edit rng: random.Rng) -> Text {
   parts.join(label)
 }
 
-fn check_history(take start: World, steps: [Step]) {
+fn check_rules(take start: World, steps: [Step]) {
   var world = start
-  for step in steps {
-    (edited, action) = world.choose(step) else continue
-    before = copy world
-
-    // model.tests checks just which promotions are refused, and refusals.tests that nothing
-    // changes.
-    reported = world.apply(edited, action) catch :in_the_way(_) { continue }
-    check_edited_list(before.tree, world.tree, edited, action)
-    expect reported == world.tree.orphans().filter(orphan => not before.tree.has_override(orphan))
-    expect world.tree.orphans() == world.lists.flat_map(
-      list => world.tree.overrides(list).filter(override => override.kind == :orphan)
-    )
-
-    // A promotion is an edit of the parent.
-    is_promotion = action is :promote(_) | :adopt
-    top = if is_promotion { world.tree.parent(edited) else edited } else { edited }
-    for list in before.lists {
-      check_list(world.tree, list)
-      if list == edited { continue }
-      check_replaced_items_stay(before.tree, world.tree, list)
-      if list == top { continue }
-      check_own_work_is_kept(before.tree, world.tree, list)
-      check_attached_items_follow(before.tree, world.tree, list)
-
-      // A list that promotes an override reads as it did, and so do the lists below it.
-      is_shielded = is_promotion and is_below(world.tree, list, edited)
-      if is_below(world.tree, list, top) and not is_shielded {
-        (was, now) = (items(before.tree, list), items(world.tree, list))
-        if action is :adopt {
-          check_only_adopted_items_change(was, now, before.tree.overrides(edited))
-        } else {
-          check_order_is_kept(was, now, action)
-        }
-      } else {
-        expect items(world.tree, list) == items(before.tree, list)
-        expect world.tree.values(list) == before.tree.values(list)
-      }
-    }
-  }
+  world.play(steps, (now, turn) => check_turn(now, turn))
 
   // Whatever has happened, reverting every override leads back to the base.
   for list in world.lists {
     while world.tree.overrides(list).first() is some(override) { _ = world.tree.revert(override) }
     expect world.tree.values(list) == world.tree.values(world.tree.base())
+  }
+}
+
+fn check_turn(world: World, turn: Turn) {
+  (before, after, edited, action) = (turn.before.tree, world.tree, turn.list, turn.action)
+  check_edited_list(before, after, edited, action)
+  expect turn.reported == after.orphans().filter(orphan => not before.has_override(orphan))
+  expect after.orphans() == world.lists.flat_map(
+    list => after.overrides(list).filter(override => override.kind == :orphan)
+  )
+
+  // A promotion is an edit of the parent.
+  is_promotion = action is :promote(_) | :adopt
+  top = if is_promotion { after.parent(edited) else edited } else { edited }
+  for list in turn.before.lists {
+    check_list(after, list)
+    if list == edited { continue }
+    check_replaced_items_stay(before, after, list)
+    if list == top { continue }
+    check_own_work_is_kept(before, after, list)
+    check_attached_items_follow(before, after, list)
+
+    // A list that promotes an override reads as it did, and so do the lists below it.
+    is_shielded = is_promotion and is_below(after, list, edited)
+    if is_below(after, list, top) and not is_shielded {
+      (was, now) = (items(before, list), items(after, list))
+      if action is :adopt {
+        check_only_adopted_items_change(was, now, before.overrides(edited))
+      } else {
+        check_order_is_kept(was, now, action)
+      }
+    } else {
+      expect items(after, list) == items(before, list)
+      expect after.values(list) == before.values(list)
+    }
   }
 }
 
