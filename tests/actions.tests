@@ -22,6 +22,9 @@ pub type Action =
 // Few lists and few items make it likely that two lists override the same item.
 const max_lists = 7
 
+// A step only adopts if its `first` is a multiple of this, so that overrides have time to pile up.
+const adoption_rarity = 4
+
 // Every value that's stored is a new number, so that a value in the wrong place is noticed.
 pub data World { tree: Tree<Int>, lists: List<ListId>, next_value: Int }
 
@@ -48,8 +51,7 @@ pub fn World.choose(edit self, step: Step) -> (ListId, Action)? {
     :move => :move(try pick(positions, step.first), try pick(positions, step.second))
     :revert => :revert(try pick(overrides, step.first))
     :promote => :promote(try pick(overrides, step.first))
-    // This is rarer than the others, so that overrides have time to pile up.
-    :adopt => if step.first % 4 == 0 { :adopt } else { return none }
+    :adopt => if step.first % adoption_rarity == 0 { :adopt } else { return none }
     :keep => :keep(try pick(overrides.filter(override => override.kind == :orphan), step.first))
   }
 
@@ -95,13 +97,18 @@ pub fn long_history(seed: Int) -> List<Step> {
   List.filled_by(135, _ => random_step(edit rng, Verb.all))
 }
 
-// Lengthens the base, piles up overrides in all the lists, and then adopts one that has a sibling.
-// A long history seldom adopts more than a few overrides at once.
+// Lengthens the base, piles up overrides in all the lists, and then adopts list 2 or 4, which are
+// siblings. A long history seldom adopts more than a few overrides at once.
 pub fn busy_adoption(seed: Int) -> List<Step> {
   var rng = random.new(u64(seed))
   List.filled_by(9, _ => Step { ..random_step(edit rng, [:insert]), list: 0 })
     + List.filled_by(40, _ => random_step(edit rng, [:insert, :remove, :replace, :move]))
-    + [Step { verb: :adopt, list: if rng.below(2) == 0 { 2 } else { 4 }, first: 0, second: 0 }]
+    + [sure_adoption(if rng.below(2) == 0 { 2 } else { 4 })]
+}
+
+// `World.choose` skips most steps that would adopt, but never this one.
+fn sure_adoption(list: u8) -> Step {
+  Step { verb: :adopt, list, first: adoption_rarity, second: 0 }
 }
 
 fn random_step(edit rng: random.Rng, verbs: [Verb]) -> Step {

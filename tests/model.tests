@@ -5,19 +5,19 @@ import inherit { ItemId, Kind, ListId, Origin, Override }
 
 import ./actions { Action, Step, World, busy_adoption, long_history }
 
-test "it agrees with the model in any history" (steps: List<Step>) { compare_history(steps) }
+test "it agrees with the model in any history" (steps: List<Step>) { compare_with_model(steps) }
 
 test "it agrees with the model in long histories" {
   set_time_limit(120s)
-  for seed in 1000..1200 { compare_history(long_history(seed)) }
+  for seed in 1000..1200 { compare_with_model(long_history(seed)) }
 }
 
 test "it agrees with the model when lists with many overrides are adopted" {
   set_time_limit(120s)
-  for seed in 7000..7100 { compare_history(busy_adoption(seed)) }
+  for seed in 7000..7100 { compare_with_model(busy_adoption(seed)) }
 }
 
-fn compare_history(steps: [Step]) {
+fn compare_with_model(steps: [Step]) {
   var world = World.new(), model = Model { lists: Map() }
   for list in world.lists {
     model.lists[list] = FullList { parent: world.tree.parent(list) }

@@ -5,15 +5,15 @@ import inherit { Tree }
 import ./actions { Step, World, long_history, view_of }
 
 test "a loaded tree can't be told from the saved one in any history" (steps: List<Step>) {
-  compare_history(steps)
+  compare_with_reloaded_twin(steps)
 }
 
 test "a loaded tree can't be told from the saved one in long histories" {
   set_time_limit(120s)
-  for seed in 3000..3060 { compare_history(long_history(seed)) }
+  for seed in 3000..3060 { compare_with_reloaded_twin(long_history(seed)) }
 }
 
-fn compare_history(steps: [Step]) {
+fn compare_with_reloaded_twin(steps: [Step]) {
   var plain = World.new(), reloaded = World.new()
   for step in steps {
     (list, action) = plain.choose(step) else continue
