@@ -1,6 +1,9 @@
 import inherit { BadText, Tree }
+import random
 
+import ./actions { World, long_history }
 import ./lists { three_levels, word }
+import ./rules { check_list, check_rules }
 
 // The company, list 0, reads a b c. The region reads a R c, and the branch, list 2, reads c a x R.
 fn sample() -> Text {
@@ -138,4 +141,39 @@ test "an edited text loads if it's still sound" {
   text = sample().replace(`"x"`, `"y"`).replace(`"parent":1`, `"parent":0`).replace(",", ",\n ")
   tree = Tree<Char>.load(text)
   expect word(tree, try tree.list_numbered(2)) == "cayb"
+}
+
+test "the rules hold in a tree that's loaded from damaged text" {
+  set_time_limit(120s)
+  var rng = random.new(1), loaded = 0
+  for seed in 4000..4100 {
+    var world = World.new()
+    world.play(long_history(seed)[..60], (_, _) => {})
+    text = world.tree.save()
+    for _ in 0..30 {
+      world.tree = Tree<Int>.load(damaged(text, edit rng)) catch _ { continue }
+      if world.tree.save() == text { continue }
+      loaded += 1
+      for list in world.lists { check_list(world.tree, list) }
+      check_rules(copy world, long_history(rng.below(1000))[..20])
+    }
+  }
+
+  expect loaded > 100
+}
+
+// Changes one number or one kind of change, or drops one mark. Other damage seldom loads.
+fn damaged(text: Str, edit rng: random.Rng) -> Text {
+  kinds = ["added", "replaced", "orphaned"]
+  label = rng.choice([`"parent":`, `"at":`, `"item":`, `"change":{"`, `,{"at":`]) else panic("five")
+  var parts = text.split_text(label).map(part => copy part)
+  if parts.size == 1 { return text }
+  at = 1 + rng.below(parts.size - 1)
+  parts[at] = match label {
+    `,{"at":` => return parts[..at].join(label) + (parts[at..].join(label).cut('}').1 else "")
+    `"change":{"` => kinds[rng.below(3)] + parts[at][parts[at].find_or_end('"')..]
+    else => "{rng.below(8)}" + parts[at][parts[at].skip(0, ascii_set("0123456789"))..]
+  }
+
+  parts.join(label)
 }

@@ -2,7 +2,6 @@
 // copy from before the step.
 
 import inherit { ItemId, ListId, Override, Tree }
-import random
 
 import ./actions { Action, Step, Turn, World, busy_adoption, long_history }
 
@@ -18,42 +17,7 @@ test "the rules hold when lists with many overrides are adopted" {
   for seed in 6000..6200 { check_rules(World.new(), busy_adoption(seed)) }
 }
 
-test "the rules hold in a tree that's loaded from damaged text" {
-  set_time_limit(120s)
-  var rng = random.new(1), loaded = 0
-  for seed in 4000..4100 {
-    var world = World.new()
-    world.play(long_history(seed)[..60], (_, _) => {})
-    text = world.tree.save()
-    for _ in 0..30 {
-      world.tree = Tree<Int>.load(damaged(text, edit rng)) catch _ { continue }
-      if world.tree.save() == text { continue }
-      loaded += 1
-      for list in world.lists { check_list(world.tree, list) }
-      check_rules(copy world, long_history(rng.below(1000))[..20])
-    }
-  }
-
-  expect loaded > 100
-}
-
-// Changes one number or one kind of change, or drops one mark. Other damage seldom loads.
-fn damaged(text: Str, edit rng: random.Rng) -> Text {
-  kinds = ["added", "replaced", "orphaned"]
-  label = rng.choice([`"parent":`, `"at":`, `"item":`, `"change":{"`, `,{"at":`]) else panic("five")
-  var parts = text.split_text(label).map(part => copy part)
-  if parts.size == 1 { return text }
-  at = 1 + rng.below(parts.size - 1)
-  parts[at] = match label {
-    `,{"at":` => return parts[..at].join(label) + (parts[at..].join(label).cut('}').1 else "")
-    `"change":{"` => kinds[rng.below(3)] + parts[at][parts[at].find_or_end('"')..]
-    else => "{rng.below(8)}" + parts[at][parts[at].skip(0, ascii_set("0123456789"))..]
-  }
-
-  parts.join(label)
-}
-
-fn check_rules(take start: World, steps: [Step]) {
+pub fn check_rules(take start: World, steps: [Step]) {
   var world = start
   world.play(steps, (now, turn) => check_turn(now, turn))
 
@@ -126,7 +90,7 @@ fn check_edited_list(before: Tree<Int>, after: Tree<Int>, list: ListId, action: 
   expect after.values(list) == expected
 }
 
-fn check_list(tree: Tree<Int>, list: ListId) {
+pub fn check_list(tree: Tree<Int>, list: ListId) {
   for at, item in items(tree, list) { expect tree.position_of(list, item) == at }
   if tree.parent(list) is some(parent) and tree.overrides(list).is_empty() {
     expect tree.values(list) == tree.values(parent)
