@@ -26,6 +26,7 @@
 ### Replacements, removals and orphans
 - A replacement is an override even if its value equals the parent's.
 - Removing an item drops the list's own replacement and move of it. Reverting that removal brings back the parent's version, at the parent's place.
+- Once a removal has been forgotten, another list's promoted orphan can bring the item back into the list that had removed it.
 - If its original comes back, an orphan is a replacement again, even if it was kept. It stays where it is, which counts as a move if the parent has it elsewhere.
 
 ### Promoting and adopting

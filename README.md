@@ -1,8 +1,12 @@
 # inherit
 
-Lists that are derived from a base list by local insertions, removals, replacements and moves, and keep following the base as it's edited. A `Tree<T>` holds the base and any number of derived lists, to any depth. Each reads by position as an ordinary list does, and stores only its differences from its parent, which are its *overrides*.
+This package keeps lists that inherit from each other. Say that a company has a checklist, and each branch's checklist is the company's with a few changes. When the company edits its list, every branch gets the edit and keeps its own changes.
 
-Add the package with `stet add DIR you/inherit`, where DIR is this folder.
+A `Tree<T>` holds one *base* list, such as the company's, and any number of lists that are derived from it or from each other. You read and edit each of them by position, as you would an ordinary list. A derived list stores only its differences from its parent, which are called its *overrides*.
+
+## Getting started
+
+Add the package to your program with `stet add DIR you/inherit`, where DIR is this folder. Then make a tree, derive a list from its base, and edit either one.
 
 ```stet
 import you/inherit { Tree }
@@ -12,28 +16,38 @@ fn main() {
   company = tree.base()
   branch = tree.derive(company)
 
+  // The branch adds one step and rewords another.
   tree.insert(branch, 1, "Cash in the safe")
   tree.replace(branch, 2, "Lights and sign off")
 
-  // The company's edits flow down, and the addition goes along with the till.
+  // The company's edits flow down, and the branch's addition goes along with the till.
   tree.move(company, 0, 1)
+  tree.push(company, "Set the alarm")
   Console.print(tree.values(branch).join(", "))
-  // Lights and sign off, Count the till, Cash in the safe, Lock up
+  // Lights and sign off, Count the till, Cash in the safe, Lock up, Set the alarm
 
-  // The company drops the lights. The branch's version stays, and is reported.
+  // The company drops the lights. The branch's version stays, and is reported as an orphan.
   for orphan in tree.remove(company, 0) {
     Console.print("{tree.value_of(branch, orphan.item) else ""} has lost its original")
-    tree.keep(orphan)
+    // Lights and sign off has lost its original
   }
 
   // The company adopts both of the branch's steps.
   _ = tree.adopt(branch)
   Console.print(tree.values(company).join(", "))
-  // Lights and sign off, Count the till, Cash in the safe, Lock up
+  // Lights and sign off, Count the till, Cash in the safe, Lock up, Set the alarm
 }
 ```
 
 demo/main.stet is a longer program, which also shows where each item came from.
+
+## How edits flow down
+
+- **An addition is attached to the item before it,** or to the front. It goes along when an ancestor moves that item, and what an ancestor inserts there comes after it. If that item is removed, the addition attaches to the nearest earlier item that survives, or to the front, and additions keep their order.
+- **A list's own replacement or move wins** over an ancestor's.
+- **A replacement whose original disappears becomes an *orphan*.** It stays in its list, where it was, so you lose nothing if you ignore it. The `remove`, `revert`, `promote` or `adopt` that caused it returns it. `orphans()` lists it until it's kept, reverted, promoted or removed, or its original comes back.
+
+NOTES.md has the finer points.
 
 ## Calls
 
@@ -44,38 +58,36 @@ demo/main.stet is a longer program, which also shows where each item came from.
 | `size(list)`, `get(list, at)`, `values(list)` | Reads a list. |
 | `insert(list, at, value)`, `push(list, value)` | Adds an item, and returns its id. |
 | `remove(list, at)`, `replace(list, at, value)`, `move(list, from, to)` | Edits a list as an ordinary one. |
-| `item_at(list, at)`, `position_of(list, item)`, `value_of(list, item)` | Follows an item by its id, which is the same in every list. |
+| `item_at(list, at)`, `position_of(list, item)`, `value_of(list, item)` | Follows an item by its id, which is the same in every list. `value_of` also answers for an item that only an ancestor has, so use `position_of` to ask whether a list has an item. |
 | `origin(list, at)` | Says which lists added, replaced and moved an item. |
 | `overrides(list)`, `has_override(override)` | Gives a list's differences from its parent, each as `Override { list, item, kind }`. |
-| `revert(override)` | Drops an override. |
-| `promote(override)` | Makes it in the parent instead, unless the parent's own override is in the way. The list itself reads as it did. |
-| `adopt(list)` | Promotes all of a list's overrides, so that its parent reads as it does. The removals go first and then the others, each group in the order that `overrides` gives them. Returns the new orphans in other lists, in the order that `orphans` gives them. |
+| `revert(override)` | Drops that override and no other, and leaves the list's other items in their order. |
+| `promote(override)` | Makes an override in the parent instead. The list itself reads as it did. |
+| `adopt(list)` | Promotes all of a list's overrides, so that its parent reads as it does. If it has none, nothing changes. |
 | `orphans()`, `keep(orphan)` | Lists the tree's orphans, and accepts one as an addition. |
 | `save()`, `Tree<T>.load(text)` | Turns the whole tree into JSON text, and that text into a new tree. |
 | `list.number()`, `item.number()` | Writes an id down as a whole number. Lists are numbered from 0 in the order they were made, and so are items. |
 | `list_numbered(number)`, `item_numbered(number)` | Gives the id for a number, or none if the tree has never given it out. |
 
-An edit with a bad position, or of an override that no longer exists, fails with a `Refusal` and changes nothing. So do these promotions:
+A call fails with a `Refusal`, and changes nothing, if its position is bad or its override no longer exists, or if `keep` is given an override that isn't an orphan.
 
-- A removal, while the parent has its own replacement of that item, or has it as an orphan.
-- A replacement, while the parent has that item as an orphan.
+**An id only means something in the tree that it came from,** and in copies that were made or saved after it was given out. So if you undo by going back to a copy or an older text, drop the newer ids. In any other tree an id may name a different list or item, which isn't detected, and a `ListId` that names nothing there panics.
 
-Any other promotion goes ahead, over whatever change the parent has made to that item. `adopt` promotes all or nothing. If any of its promotions would be refused, it fails with the refusal for the oldest item, and changes nothing.
+## Promoting and adopting
+
+A promotion edits the parent, so it can overwrite or remove the parent's own work with no report. The parent is only in the way in two cases:
+
+- A removal is refused while the parent has its own replacement of that item, or has it as an orphan.
+- A replacement is refused while the parent has that item as an orphan.
+
+The base has no overrides, so nothing in it is ever in the way, not even a value that's newer than the branch's change.
+
+`adopt` promotes the removals first and then the other overrides, each group in the order that `overrides` gives them. It returns the new orphans in other lists, in the order that `orphans` gives them. If any of its promotions would be refused, it fails with the refusal for the oldest item, and changes nothing.
 
 The refusal is `:in_the_way(override)`, which gives the parent's override. To get past it, choose whose change is to go:
 
 - **To hold on to the parent's value, revert the branch's override,** which is its removal or replacement of that item. An adoption can then take the branch's other changes.
 - **Keeping or reverting the parent's override lets the promotion discard the parent's value,** for good and with no report. `keep` doesn't protect an orphan. It makes it an addition, which is never in the way, so the branch's removal then takes it out, or the branch's replacement overwrites it.
-
-A list's or an item's id only means something in the tree that it came from, and in copies that were made or saved after it was given out. So if you undo by going back to a copy or an older text, drop the newer ids. In any other tree an id may name a different list or item, which isn't detected, and a `ListId` that names nothing there panics.
-
-## How edits flow down
-
-- **An addition is attached to the item before it,** or to the front. It goes along when an ancestor moves that item, and what an ancestor inserts there comes after it. If that item is removed, it attaches to the nearest earlier survivor, or to the front, and additions keep their order. In an adoption, that goes by how the addition's list read just before the call.
-- **A list's own replacement or move wins** over an ancestor's.
-- **A replacement whose original disappears becomes an *orphan*.** It stays in its list, where it was. The `remove`, `revert`, `promote` or `adopt` that caused it returns it, and `orphans()` lists it until it's kept, reverted, promoted or removed, or its original comes back.
-
-NOTES.md has the finer points.
 
 ## Saving and loading
 
@@ -140,38 +152,33 @@ A million short texts with three levels took under a second to save, and the sam
 
 ## What's proved
 
-These hold for every tree that the calls can build or load, of any size and depth. The proofs are checked for lists of Int, and those of the demo's calls for lists of Text too. Other kinds of values run the same code, apart from their own JSON form. The proofs don't cover running out of memory, or say how long a call takes.
+These promises are proved for every tree that the calls can build or load, of any size and depth.
 
-- **A list without overrides equals its parent,** in its items, their order and their values.
-- **A list reads and edits as an ordinary one.** `insert`, `push`, `remove`, `replace` and `move` do just what they would to a `List`, and change no other item's value in any list. A list that isn't the edited one or below it doesn't change. No list has an item twice, and no id is given out twice.
-- **Edits flow down.** A new item appears in every list below. An item that a list hasn't added, removed or replaced is there just when its parent has it, with the parent's value. The parent's items that it hasn't moved come in the parent's order.
-- **Additions stay attached.** When another list is edited, an addition stays just after the same item, or at the front, unless that item has gone. When `remove`, `revert` or `promote` takes an item out, every list's other items keep their order, so the addition then follows the nearest earlier survivor. After an adoption, each addition, moved item and orphan comes just after the nearest earlier item of its list that survived, or at the front, going by how that list read just before the call. There are two exceptions:
-  - A promotion or an adoption edits the parent, so it can separate the parent's additions, moved items and orphans from the items before them.
-  - If an adoption brings back the original of an orphan, kept or not, that becomes a replacement, and may not stay attached.
-- **A list's own work outlasts its ancestors' edits.** A value that it added or replaced stays in it, and a move lasts while the parent has the item. A removal lasts while any ancestor has the item. Once none has, it's forgotten, so another list's promoted orphan can bring the item back. But a child's promotion or adoption edits the list itself. That can overwrite or remove the list's work without a report, within the limits of the next rule.
-- **No call on another list takes away an orphan or a replaced item,** not even a child's promotion. An orphan stays in its list with its value, and stays reported unless its original comes back. An item that a list has replaced stays in it, though a child's promoted replacement changes its value.
-- **Every orphan is reported.** If a replacement's original disappears, the call that caused it returns the orphan. `remove`, `revert`, `promote` and `adopt` return just the new orphans, and the other calls make none. `orphans()` lists every orphan until its own list deals with it, or its original comes back.
-- **Promoting an override never changes how the list reads,** and nor does `keep`. `promote` and `revert` drop that override and no other of the list's, and `revert` leaves the list's other items in their order. Promoting or reverting a move changes no value in any list, and doing so to a replacement changes no list's order.
-- **An adopted list has no overrides, and its parent reads just as the list did,** with the same ids, order and values. `adopt` never changes how the list itself reads, gives out no id, and changes only the parent and the lists below it. If the list has no overrides, it succeeds and changes nothing.
-- **An edit that's refused changes nothing.** It's refused just when its position or its override is bad, or the parent's replacement or orphan is in the way of a promotion. In that case the refusal gives the parent's override. If several are in the way of an adoption, it gives that of the oldest item.
-- **The reads are right.** `size`, `get`, `values`, `item_at`, `position_of`, `value_of`, `origin`, `overrides` and `has_override` all agree with the lists described above. But `value_of` also answers for an item that the list lacks, if an ancestor has it. So use `position_of` to ask whether a list has an item.
-- **Only differences are stored.** All that a derived list keeps about an item belongs to one of its overrides.
-- **What's saved is enough to rebuild the tree.** That's each list's parent and differences, and the count of items. Any tree can be rebuilt from those, with the same ids, parents, items, values, overrides and orphans. Writing them as JSON text and reading that back is only tested.
-- **No text crashes the load,** and any tree that it gives keeps all of these rules. No tree crashes the save.
-- **Every call on a tree's own lists ends, and no read of them panics.** An edit can only panic at one of two run-time checks: that a `ListId` is in the tree, and that a count of items stays below 2^63.
+- **A list without overrides equals its parent,** and a derived list stores only its differences.
+- **Each list reads and edits as an ordinary one.** Editing it changes only it and the lists below it, and no other item's value.
+- **The answers about ids, origins and overrides are right.** No list has an item twice, and no id is given out twice.
+- **A parent's edits flow down** to every item that a list hasn't overridden.
+- **A list's own work outlasts its ancestors' edits.** The values that it gave stay in it, and its moves and removals last for as long as NOTES.md says.
+- **Additions stay attached** when an ancestor is edited, or follow the nearest earlier survivor.
+- **Every orphan is reported.** No call on another list takes away an orphan or a replaced item.
+- **Promoting, adopting and keeping never change how the list reads.** An adopted list has no overrides, and its parent reads just as the list did.
+- **A refused edit changes nothing,** and an edit is only refused for the reasons above.
+- **What's saved is enough to rebuild the tree.** Writing that as JSON and reading it back is only tested.
+- **No text crashes the load,** and any tree that it gives keeps these promises.
+- **Every call on a tree's own lists ends,** and no read or save panics. An edit can only panic where it checks that a `ListId` is in the tree, or that a count stays below 2^63.
 
-proved.stet states the main rules by the public calls alone. The rest are claims on the methods, in the terms of terms.stet and of their own files.
+Attachment has two exceptions. A promotion or an adoption can separate the parent's own items from the items before them, and an adoption can do the same to an orphan, kept or not, whose original it brings back.
 
-These are only tested:
+The proofs are checked for lists of Int, and those of the demo's calls for lists of Text too. Other kinds of values run the same code, apart from their own JSON form. The proofs don't cover running out of memory. proved.stet states the main promises exactly, by the public calls alone, and the rest are claims on the methods.
 
-- Just where a promoted or reverted item ends up among the added, moved and removed items beside it, and that the lists below a promoting or adopted list also read as they did.
-- That `adopt` leaves the same tree as promoting the removals and then the other overrides one by one, and that its orphans come in order with no repeats.
-- That an item which is moved back to its place follows the parent again.
-- That a removal is remembered when a list removes an item that only a higher ancestor still has, or has such a removal promoted to it.
-- That an edit of a tree's own list passes the check of its `ListId`.
-- Which `Refusal` a bad call other than `promote` or `adopt` gets, the text of the `:in_the_way` refusal, and that `overrides` and `orphans` come in order, with no repeats.
-- That `save` succeeds, and that its JSON text carries all that's saved, for Int and for other kinds of values.
-- That a loaded tree gives the same origins and order of children, answers later edits as the saved one would, and saves as the same text.
-- Which refusal a bad text gets, its words and the list that it names, and that nothing in an edited text is dropped on the way in.
+## What's only tested
 
-Besides examples, the tests run generated histories. After each step they check the rules in NOTES.md, compare every list with a plain model, and make every kind of bad call. Some histories reload one of two twin trees after every step, and compare them. Damaged and edited texts have to be refused, or give a sound tree. Others adopt every list after every step, in a copy, and compare that with promoting one by one, or pile up overrides and then adopt. test/large_trees.stet reloads the largest trees, test/large_adoption.stet adopts 30,000 overrides, and test/add_package.sh adds the package to a new program. The speeds above are only measured.
+- **Places:** just where a promoted or reverted item ends up among the overridden items beside it, and that an item which is moved back follows the parent again.
+- **Promotions:** that the lists below a promoting or adopted list also read as they did, and that `adopt` leaves the same tree as promoting one by one.
+- **Removals:** that one is remembered when it's made in, or promoted to, a list whose parent lacks the item just then.
+- **Answers:** that overrides and orphans come in order with no repeats, which `Refusal` a call other than `promote` or `adopt` gets, and the words of `:in_the_way`.
+- **Ids:** that an edit of a tree's own list passes the check of its `ListId`.
+- **Saving:** that `save` succeeds, and that its text carries all that's saved. A loaded tree is also tested to give the same origins and order of children, to answer later edits alike, and to save as the same text.
+- **Bad texts:** which refusal each gets, its words and the list that it names, and that nothing is dropped on the way in.
+
+Besides examples, the tests run generated histories, in which they check the rules in NOTES.md and compare every list with a plain model. The scripts in test/ try the largest trees, and add the package to a new program. The speeds above are only measured.
