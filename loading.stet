@@ -19,8 +19,9 @@ internal fn Tree.from_saved(take whole: Saved<T>) -> Tree<T> fails BadText {
   Saved { items_made, lists, .. } = take whole
   var tree = Tree<T> { shape: Shape.new(), layers: [Layer.new(0, proof_only([]))], items_made }
   for number, list in take lists {
-    // The tree holds the lists so far, just as they were saved.
     invariant tree.shape.size() == max(number, 1) and tree.items_made == items_made
+
+    // The tree holds the lists so far, just as they were saved.
     invariant tree.starts_as((old whole).lists, number)
 
     prove every original: Tree<T> {

@@ -229,7 +229,7 @@ pub fn my_addition_stays_attached(
   _ = make(edit tree, list, call) catch _ { return true }
 
   // To my list, each of the other calls is one edit of another list.
-  prove tree.keeps_own_work(old tree, mine.list) by { cases call }
+  prove tree.keeps_own_work(old tree, mine.list)
   proof same_anchor(old tree, tree, mine, was_at)
   at = tree.position_of(mine.list, mine.item) else return false
   tree.item_at(mine.list, at - 1) == anchor
